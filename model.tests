@@ -1,0 +1,47 @@
+// Small trees for tests, and their true sizes, which are worked out without the package's code.
+import big { Integer }
+import ./tally { Facts, Tally }
+
+pub type Color = red | green | blue
+
+// One generated node. `parent` picks one of the nodes before it.
+pub data Sprout { parent: u8, is_solution: Bool, cost: u8, color: Color }
+
+// A node is a position in these lists, and the root is 0.
+pub data Model { sprouts: List<Sprout>, parents: List<Int>, depths: List<Int> }
+
+pub fn Model.new(descendants: [Sprout]) -> Model {
+  root = Sprout { parent: 0, is_solution: false, cost: 3, color: :red }
+  var model = Model { sprouts: [root], parents: [-1], depths: [0] }
+  for sprout in descendants {
+    parent = Int(sprout.parent) % model.sprouts.size
+    model.sprouts.push(sprout)
+    model.parents.push(parent)
+    model.depths.push(model.depths[parent] + 1)
+  }
+
+  model
+}
+
+pub fn Model.size(self) -> Int { @sprouts.size }
+pub fn Model.nodes(self) -> List<Int> { List.filled_by(@sprouts.size, node => node) }
+pub fn Model.children(self, node: Int) -> List<Int> { @nodes().filter(n => @parents[n] == node) }
+pub fn Model.nodes_at(self, depth: Int) -> List<Int> { @nodes().filter(n => @depths[n] == depth) }
+pub fn Model.height(self) -> Int { @depths.max() else panic("there's always a root") }
+
+pub fn Model.facts(self, node: Int) -> Facts {
+  Facts { is_solution: @sprouts[node].is_solution, cost: @sprouts[node].cost }
+}
+
+pub fn Model.tally(self, nodes: [Int]) -> Tally {
+  solutions = nodes.count(node => @sprouts[node].is_solution)
+  tally_of(nodes.size, solutions, nodes.sum(node => Int(@sprouts[node].cost)))
+}
+
+pub fn tally_of(nodes: Int, solutions: Int, cost: Int) -> Tally {
+  Tally {
+    nodes: Integer.from_int(nodes),
+    solutions: Integer.from_int(solutions),
+    cost: Integer.from_int(cost),
+  }
+}

@@ -1,0 +1,23 @@
+// Sums of nodes, solutions and cost. They're big integers, since the trees worth estimating outgrow
+// an Int, and a float would stop counting exactly at 2^53.
+import big { Integer }
+
+// What it costs to visit one node, in any unit that the caller likes.
+pub type Cost = Int where it >= 0
+
+// What the caller says about one node.
+pub data Facts { is_solution: Bool, cost: Cost }
+
+pub data Tally { nodes: Integer, solutions: Integer, cost: Integer }
+
+pub fn Tally.zero() -> Tally {
+  zero = Integer.from_int(0)
+  Tally { nodes: zero, solutions: zero, cost: zero }
+}
+
+// Counts one node as `weight` nodes like it.
+internal fn Tally.count(edit self, facts: Facts, weight: Integer) {
+  @nodes = @nodes.add(weight)
+  if facts.is_solution { @solutions = @solutions.add(weight) }
+  @cost = @cost.add(weight.mul_int(facts.cost))
+}
