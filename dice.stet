@@ -1,0 +1,37 @@
+// The two kinds of random choice that a probe makes. They're a trait so that a test can go through
+// every outcome, and work out the exact average of a probe.
+import big { Integer, Nat }
+import random
+
+pub trait Dice {
+  // Returns a number from 0 to `count - 1`, each equally likely.
+  pick(edit self, count: Choices) -> Int
+
+  // Returns true with a probability of exactly `part / whole`, where 0 < part <= whole.
+  wins(edit self, part: Integer, whole: Integer) -> Bool
+}
+
+pub type Choices = Int where it >= 1
+
+pub random.Rng is Dice {
+  fn pick(edit self, count: Choices) -> Int { @below(count) }
+
+  fn wins(edit self, part: Integer, whole: Integer) -> Bool {
+    if part.to_int() is some(small_part) and whole.to_int() is some(small_whole) {
+      return @below(small_whole) < small_part
+    }
+
+    draw_below(edit self, whole.magnitude).compare(part.magnitude) < 0
+  }
+}
+
+// Draws as many bits as the limit has until they're below it, which at least half of the draws are.
+fn draw_below(edit rng: random.Rng, limit: Nat) -> Nat {
+  require not limit.is_zero()
+
+  loop {
+    limbs = List.filled_by(limit.limbs.size, _ => rng.next())
+    drawn = Nat.from_limbs(limbs).low_bits(limit.bit_length())
+    if drawn.compare(limit) < 0 { return drawn }
+  }
+}

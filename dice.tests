@@ -1,0 +1,18 @@
+test "the odds are right for numbers of any size" {
+  // These put the whole on each side of an Int's limit and of a limb's.
+  scale = Integer.from_int(1).shl(each(0, 60, 61, 62, 63, 64, 125, 126, 1000))
+  (part, whole) = each((1, 4), (1, 5), (6, 7), (2, 3))
+  var rng = random.new(1), wins = 0
+  for _ in 0..4000 {
+    if rng.wins(scale.mul_int(part), scale.mul_int(whole)) { wins += 1 }
+  }
+
+  // That's about four standard deviations.
+  expect (wins - 4000 * part / whole).abs() < 120
+}
+
+test "a part that is the whole always wins" (seed: u32, shift: u8) {
+  whole = Integer.from_int(3).shl(shift)
+  var rng = random.new(seed)
+  expect rng.wins(whole, whole)
+}
