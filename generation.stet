@@ -2,6 +2,7 @@
 // "Heuristic Sampling" (1992). With a single category, it's Knuth's random walk (1975).
 import big { Integer }
 import ./dice { Dice }
+import ./tally { Facts, Tally }
 
 // A node that stands for `weight` nodes of its category.
 pub data Representative<Node: Owned> { node: Node, weight: Integer }
@@ -28,4 +29,40 @@ pub fn Generation.merge(
   } else {
     @members[category] = Representative { node, weight }
   }
+}
+
+// Merges a random node from each group, which stands for the whole group.
+pub fn Generation.merge_groups<Node: Owned + Copy, Category: Key + Owned + Copy>(
+  edit self,
+  groups: Map<Category, List<Node>>,
+  edit dice: any Dice,
+) {
+  for category, nodes in groups {
+    node = nodes[dice.pick(nodes.size)]
+    @merge(category, node, Integer.from_int(nodes.size), edit dice)
+  }
+}
+
+// Returns the generation one depth down, where each child starts with its parent's weight.
+pub fn Generation.next<Node: Owned, Category: Key + Owned + Copy, E>(
+  self,
+  children: fn(Node) -> List<Node> fails E,
+  category: fn(Node) -> Category,
+  edit dice: any Dice,
+) -> Generation<Node, Category> fails E {
+  var next = Generation<Node, Category>.new()
+  for _, parent in @members {
+    for child in take children(parent.node) {
+      key = category(child)
+      next.merge(key, child, parent.weight, edit dice)
+    }
+  }
+
+  next
+}
+
+pub fn Generation.tally(self, facts: fn(Node) -> Facts) -> Tally {
+  var tally = Tally.zero()
+  for _, member in @members { tally.count(facts(member.node), member.weight) }
+  tally
 }

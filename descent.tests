@@ -1,0 +1,102 @@
+import big { Integer }
+import random
+import ./dice { Choices }
+import ./model { Color, Model, Sprout }
+import ./top { count_top }
+
+// Dice that give each possible series of outcomes in turn, like an odometer. The probability of the
+// current series is `numerator / denominator`.
+type Odometer { rolls: List<Roll> = [], at: Size = 0, numerator: Int = 1, denominator: Int = 1 }
+data Roll { outcome: Int, count: Int }
+
+Odometer is Dice {
+  fn pick(edit self, count: Choices) -> Int {
+    @denominator *= count
+    @roll(count)
+  }
+
+  fn wins(edit self, part: Integer, whole: Integer) -> Bool {
+    has_won = @roll(2) == 0
+    @numerator *= small(if has_won { part } else { whole.sub(part) })
+    @denominator *= small(whole)
+    has_won
+  }
+}
+
+fn Odometer.roll(edit self, count: Int) -> Int {
+  if @at == @rolls.size { @rolls.push(Roll { outcome: 0, count }) }
+  @at += 1
+  @rolls[@at - 1].outcome
+}
+
+// Returns false once every series has been given.
+fn Odometer.advance(edit self) -> Bool {
+  while @rolls.pop() is some(roll) {
+    if roll.outcome + 1 < roll.count {
+      self = Odometer { rolls: @rolls + [Roll { ..roll, outcome: roll.outcome + 1 }] }
+      return true
+    }
+  }
+
+  false
+}
+
+fn small(n: Integer) -> Int { n.to_int() else panic("these trees are small") }
+
+fn start_of(model: Model, budget: Int) -> Start<Int, Color>? {
+  top = count_top(0, budget, node => model.children(node), node => model.facts(node))
+  Start(try top.frontier, top.levels.size, node => model.sprouts[node].color)
+}
+
+fn probe(model: Model, start: Start<Int, Color>, limit: Size, edit dice: any Dice) -> Descent {
+  start.descend(
+    limit,
+    node => model.children(node),
+    node => model.facts(node),
+    node => model.sprouts[node].color,
+    edit dice,
+  )
+}
+
+// The outcomes double with each node, so the trees have ten.
+test "over all its possible outcomes, a probe averages the truth" (sprouts: [Sprout; 9]) {
+  model = Model(sprouts)
+  for budget in 1..model.size() {
+    start = start_of(model, budget) else panic("the tree is over the budget")
+    var dice = Odometer {}, means = List.filled(model.height() + 1, [0.0; 3])
+    loop {
+      descent = probe(model, start, 99, edit dice)
+      chance = F64(dice.numerator) / F64(dice.denominator)
+      for step, level in descent.levels {
+        for i, n in columns(level) { means[start.depth + step][i] += chance * F64(n) }
+      }
+
+      if not dice.advance() { break }
+    }
+
+    for depth in start.depth..=model.height() {
+      for i, truth in columns(model.tally(model.nodes_at(depth))) {
+        expect (means[depth][i] - F64(truth)).abs() < 1e-9
+      }
+    }
+  }
+}
+
+fn columns(tally: Tally) -> [Int; 3] {
+  [small(tally.nodes), small(tally.solutions), small(tally.cost)]
+}
+
+test "a limit only shortens a probe, and it's cut off if so" (sprouts: [Sprout], seed: u8) {
+  model = Model(sprouts)
+  start = start_of(model, 1 + Int(seed) % model.size()) else return
+  var rng = random.new(seed)
+  whole = probe(model, start, model.height(), edit rng)
+  expect not whole.is_cut_off
+
+  for limit in 0..model.height() {
+    rng = random.new(seed)
+    short = probe(model, start, limit, edit rng)
+    expect short.levels == whole.levels.first_items(max(0, limit + 1 - start.depth))
+    expect short.is_cut_off == (short.levels.size < whole.levels.size)
+  }
+}
