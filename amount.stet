@@ -1,0 +1,44 @@
+// A count or a cost, averaged over the probes. It's kept as a fraction, so nothing is lost to
+// rounding or overflow until the caller asks for a simpler form.
+import big { Integer }
+
+pub type Amount { sum: Integer, count: Int } where not sum.negative and count >= 1
+
+internal fn Amount.mean(take sum: Integer, count: Int) -> Amount {
+  require not sum.negative, count >= 1
+
+  Amount { sum, count }
+}
+
+// Returns the nearest whole number, with a half rounded up. An exact count comes back unchanged.
+pub fn Amount.rounded(self) -> Integer { rounded_quotient(@sum, Integer.from_int(@count)) }
+
+// Returns the nearest float, or none if the amount is beyond a float's range of about 1.8e308.
+pub fn Amount.to_float(self) -> F64? { @sum.divide_to_float(Integer.from_int(@count)) }
+
+// A rare solution can average far less than 1, so a small amount keeps three significant digits.
+pub Amount is Shown {
+  fn text(self) -> Text {
+    whole = @rounded()
+    n = whole.to_int() else return scientific(whole)
+    if n >= 1_000_000_000_000 { return scientific(whole) }
+    if n >= 100 or whole.mul_int(@count) == @sum { return n.with_commas() }
+
+    value = @to_float() else panic("the amount is under 100")
+    magnitude = value.log10().floor().to_int(-19, 2) else panic("the amount is at least 1 / count")
+    value.to_fixed(2 - magnitude)
+  }
+}
+
+// Writes a number of three or more digits in the form 1.23e45.
+fn scientific(n: Integer) -> Text {
+  dropped = n.decimal().size - 3
+
+  // This has four digits if it's rounded up to 1000.
+  leading = rounded_quotient(n, Integer.from_int(10).pow(dropped)).decimal()
+  "{leading[..1]}.{leading[1..3]}e{dropped + leading.size - 1}"
+}
+
+fn rounded_quotient(dividend: Integer, divisor: Integer) -> Integer {
+  dividend.div_rounded(divisor, :half_up) else panic("the divisor is positive")
+}

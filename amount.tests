@@ -1,0 +1,36 @@
+fn mean(sum: Int, count: Int) -> Amount { Amount.mean(Integer.from_int(sum), count) }
+
+test "an amount is shown with at least three significant digits" {
+  (sum, count, text) = each(
+    (0, 1000, "0"),
+    (1, 1000, "0.00100"),
+    (1, 3, "0.333"),
+    (7, 2, "3.50"),
+    (92_000, 1000, "92"),
+    (92_049, 1000, "92.0"),
+    (99_999, 1000, "100"),
+    (2_469_135, 2, "1,234,568"),
+    (999_999_999_999, 1, "999,999,999,999"),
+    (1_000_000_000_000, 1, "1.00e12"),
+    (1_235_000_000_000, 1, "1.24e12"),
+    (9_995_000_000_000, 1, "1.00e13"),
+    (1, Int.max_value(), "0.000000000000000000108"),
+  )
+
+  expect "{mean(sum, count)}" == text
+}
+
+test "an amount beyond any float keeps all its digits" {
+  huge = Integer.from_int(3).pow(1000)
+  amount = Amount.mean(huge.mul_int(7), 7)
+  expect amount.rounded() == huge and amount.to_float() is none
+  expect "{amount}" == "1.32e477"
+}
+
+test "the simpler forms agree with plain arithmetic" (sum: u32, extra: u16) {
+  count = 1 + Int(extra)
+  amount = mean(sum, count)
+  expect amount.rounded().to_int() == (2 * Int(sum) + count) / (2 * count)
+  expect amount.to_float() == F64(sum) / F64(count)
+  expect ("{amount}" == "0") == (sum == 0)
+}
