@@ -21,3 +21,17 @@ internal fn Tally.count(edit self, facts: Facts, weight: Integer) {
   if facts.is_solution { @solutions = @solutions.add(weight) }
   @cost = @cost.add(weight.mul_int(facts.cost))
 }
+
+internal fn Tally.plus(self, other: Tally) -> Tally {
+  Tally {
+    nodes: @nodes.add(other.nodes),
+    solutions: @solutions.add(other.solutions),
+    cost: @cost.add(other.cost),
+  }
+}
+
+pub fn total_of(tallies: [Tally]) -> Tally {
+  var total = Tally.zero()
+  for tally in tallies { total = total.plus(tally) }
+  total
+}

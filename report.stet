@@ -1,0 +1,39 @@
+// What an estimate tells its caller.
+import ./amount { Amount }
+import ./tally { Tally }
+
+// `levels[d]` is for depth d, where the root's is 0, and it ends at the deepest depth reached.
+// There are no probes if the tree was counted exactly.
+pub data Report { total: Total, levels: List<Level>, probes: List<Probe> }
+
+// The sum of all the levels. The figures are inside their label so that it can't be overlooked: if
+// a probe was cut off, the tree goes on below the depth limit, and may be any amount larger.
+pub type Total = exact(Figures) | estimated(Figures) | cut_off(Figures)
+
+pub data Figures { nodes: Amount, solutions: Amount, cost: Amount }
+
+pub data Level { figures: Figures, source: Source }
+
+// `probed` holds how many of the probes reached the depth.
+pub type Source = counted | probed(Size)
+
+// `tally` is this probe's own estimate of the total, including the depths that were counted, and
+// `depth` is the deepest one that it covers.
+pub data Probe { tally: Tally, depth: Size, is_cut_off: Bool }
+
+// Returns the total for the depths that were reached, whether or not those are the whole tree.
+pub fn Report.total_reached(self) -> Figures {
+  match @total {
+    :exact(figures) | :estimated(figures) | :cut_off(figures) => figures
+  }
+}
+
+pub fn Report.cut_off_count(self) -> Size { @probes.count(probe => probe.is_cut_off) }
+
+internal fn Figures.mean(sum: Tally, count: Int) -> Figures {
+  Figures {
+    nodes: Amount.mean(sum.nodes, count),
+    solutions: Amount.mean(sum.solutions, count),
+    cost: Amount.mean(sum.cost, count),
+  }
+}

@@ -1,0 +1,156 @@
+import big { Integer }
+import ./model { Model, Sprout }
+
+type Few = Int where 1 <= it <= 12
+type Width = Int where 1 <= it <= 5
+
+fn estimate_model(model: Model, options: Options, seed: Int) -> Report {
+  var rng = random.new(seed)
+  estimate(
+    0,
+    node => model.children(node),
+    edit rng,
+    is_solution: node => model.sprouts[node].is_solution,
+    cost: node => model.sprouts[node].cost,
+    category: node => model.sprouts[node].color,
+    options,
+  )
+}
+
+fn whole(figures: Figures) -> Tally {
+  Tally {
+    nodes: figures.nodes.rounded(),
+    solutions: figures.solutions.rounded(),
+    cost: figures.cost.rounded(),
+  }
+}
+
+fn float(value: Amount) -> F64 { value.to_float() else panic("it's small") }
+
+test "a tree that fits is counted exactly, at any depth limit" (sprouts: [Sprout], limit: u8) {
+  model = Model(sprouts)
+  exact_budget = each(model.size(), Int.max_value())
+  found = estimate_model(model, Options { exact_budget, depth_limit: limit }, 1)
+  expect found.total is :exact(total) and whole(total) == model.tally(model.nodes())
+  expect found.probes.is_empty() and found.levels.size == model.height() + 1
+  for depth, level in found.levels {
+    expect level.source == :counted and whole(level.figures) == model.tally(model.nodes_at(depth))
+  }
+}
+
+test "any other is probed, and its report adds up" (sprouts: [Sprout], budget: Few, limit: Few) {
+  model = Model(sprouts)
+  if model.size() <= budget { return }
+  depth_limit = limit - 1
+  found = estimate_model(model, Options { exact_budget: budget, probes: 7, depth_limit }, limit)
+  expect found.total is not :exact(_) and found.probes.size == 7
+  expect (found.total is :cut_off(_)) == (found.cut_off_count() > 0)
+  expect found.levels.size <= min(depth_limit, model.height()) + 1
+  if model.height() <= depth_limit { expect found.cut_off_count() == 0 }
+
+  for probe in found.probes {
+    if probe.is_cut_off { expect probe.depth == depth_limit }
+    if not probe.is_cut_off {
+      expect probe.tally.nodes.compare(Integer.from_int(budget)) > 0
+    }
+  }
+
+  for depth, level in found.levels {
+    match level.source {
+      :counted => expect whole(level.figures) == model.tally(model.nodes_at(depth))
+      :probed(n) => expect n > 0 and n == found.probes.count(probe => probe.depth >= depth)
+    }
+  }
+
+  total = found.total_reached()
+  expect float(total.nodes).is_near(found.levels.sum(l => float(l.figures.nodes)), 1e-6)
+  expect float(total.solutions).is_near(found.levels.sum(l => float(l.figures.solutions)), 1e-6)
+  expect float(total.cost).is_near(found.levels.sum(l => float(l.figures.cost)), 1e-6)
+}
+
+// A node is its depth and its position among its siblings.
+fn uniform_children(node: (Int, Int), widths: [Width]) -> List<(Int, Int)> {
+  width = widths.get(node.0) else return []
+  List.filled_by(width, position => (node.0 + 1, position))
+}
+
+test "with uniform branching, every probe is right" (widths: [Width], budget: Few, kinds: Width) {
+  var level = Integer.from_int(1), truth = Integer.from_int(1)
+  for width in widths {
+    level = level.mul_int(width)
+    truth = truth.add(level)
+  }
+
+  var rng = random.new(budget)
+  found = estimate(
+    (0, 0),
+    node => uniform_children(node, widths),
+    edit rng,
+    category: node => node.1 % kinds,
+    options: Options { exact_budget: budget, probes: 3, depth_limit: widths.size },
+  )
+
+  expect found.total is not :cut_off(_) and found.total_reached().nodes.rounded() == truth
+  for probe in found.probes { expect probe.tally.nodes == truth }
+}
+
+test "an endless tree is cut off, with a count far beyond a float's range" {
+  var rng = random.new(1)
+  found = estimate(0, _ => [0, 1, 2], edit rng, category: n => n, options: Options { probes: 2 })
+  expect found.cut_off_count() == 2 and found.levels.size == 1001
+  :cut_off(total) = found.total else panic("it should be cut off")
+
+  // 1 + 3 + 9 + ... + 3^1000 is half of 3^1001 - 1.
+  expect total.nodes.rounded().mul_int(2).add_int(1) == Integer.from_int(3).pow(1001)
+  expect total.cost == total.nodes and total.solutions.rounded().is_zero()
+}
+
+test "a limit above where the count stopped still cuts the estimate there" {
+  depth_limit = each(0, 3, 5, 6)
+  var rng = random.new(1)
+  found = estimate(0, _ => [0, 0], edit rng, options: Options { exact_budget: 100, depth_limit })
+  expect found.total is :cut_off(total) and total.nodes.rounded().to_int() == (2 << depth_limit) - 1
+  expect found.cut_off_count() == 1000 and found.levels.size == depth_limit + 1
+}
+
+test "a large family that the count ran into is in every probe" {
+  var rng = random.new(1)
+  found = estimate(
+    -1,
+    node => {
+      match node {
+        -1 => List.filled_by(5000, i => i)
+        77 => List.filled(50_000, -2)
+        else => []
+      }
+    },
+    edit rng,
+    options: Options { probes: 5 },
+  )
+
+  for probe in found.probes { expect probe.tally.nodes.to_int() == 55_001 }
+}
+
+test "the largest costs add up without overflow" {
+  var rng = random.new(1)
+  found = estimate(0, n => if n == 0 { [1, 1] } else { [] }, edit rng, cost: _ => Int.max_value())
+  expect found.total_reached().cost.rounded() == Integer.from_int(Int.max_value()).mul_int(3)
+}
+
+data Canceled {}
+
+test "a failure in listing children is passed on, from the count or from a probe" {
+  stop = each(2, 50)
+  var rng = random.new(1)
+  expect estimate(
+    0,
+    n => if n == stop { fail Canceled {} } else { [n + 1, n + 1] },
+    edit rng,
+  ) fails Canceled {}
+}
+
+test "a seed repeats its report" (sprouts: [Sprout], seed: u8) {
+  options = Options { exact_budget: 2, probes: 5 }
+  model = Model(sprouts)
+  expect estimate_model(model, options, seed) == estimate_model(model, options, seed)
+}

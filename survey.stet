@@ -1,0 +1,64 @@
+// Adds up the counted depths and the probes into a report.
+import ./descent { Descent }
+import ./report { Figures, Level, Probe, Report }
+import ./tally { Tally, total_of }
+
+pub type Survey {
+  counted: List<Tally>,
+  counted_total: Tally,
+  probed: List<LevelSum> = [],
+  probes: List<Probe> = [],
+}
+
+// The sum of the probes' estimates for one depth, and how many of them reached it.
+data LevelSum { sum: Tally, reached: Size }
+
+pub fn Survey.new(counted: [Tally]) -> Survey {
+  require not counted.is_empty()
+
+  Survey { counted, counted_total: total_of(counted) }
+}
+
+pub fn Survey.add(edit self, descent: Descent) {
+  @probed.grow_to(descent.levels.size, LevelSum { sum: Tally.zero(), reached: 0 })
+  for step, tally in descent.levels {
+    edit level = @probed[step]
+    level.sum = level.sum.plus(tally)
+    level.reached += 1
+  }
+
+  @probes.push(Probe {
+    tally: @counted_total.plus(total_of(descent.levels)),
+    depth: @counted.size + descent.levels.size - 1,
+    is_cut_off: descent.is_cut_off,
+  })
+}
+
+pub fn Survey.report(self) -> Report {
+  require not @probes.is_empty()
+
+  // A probe that ended above a depth estimates 0 for it, so each mean is over all of the probes.
+  probed = @probed.map(level => {
+    Level { figures: Figures.mean(level.sum, @probes.size), source: :probed(level.reached) }
+  })
+
+  figures = Figures.mean(total_of(@probes.map(probe => probe.tally)), @probes.size)
+  is_cut_off = @probes.any(probe => probe.is_cut_off)
+  Report {
+    total: if is_cut_off { :cut_off(figures) } else { :estimated(figures) },
+    levels: counted_levels(@counted) + probed,
+    probes: @probes,
+  }
+}
+
+pub fn exact_report(counted: [Tally]) -> Report {
+  Report {
+    total: :exact(Figures.mean(total_of(counted), 1)),
+    levels: counted_levels(counted),
+    probes: [],
+  }
+}
+
+fn counted_levels(counted: [Tally]) -> List<Level> {
+  counted.map(tally => Level { figures: Figures.mean(tally, 1), source: :counted })
+}
