@@ -1,10 +1,10 @@
 // What an estimate tells its caller.
 import ./amount { Amount }
-import ./tally { Tally }
+import ./tally { Measure, Tally }
 
 // `levels[d]` is for depth d, where the root's is 0, and it ends at the deepest depth reached.
 // There are no probes if the tree was counted exactly.
-pub data Report { total: Total, levels: List<Level>, probes: List<Probe> }
+pub data Report { total: Total, levels: List<Level>, probes: List<Probe>, warnings: List<Warning> }
 
 // The sum of all the levels. The figures are inside their label so that it can't be overlooked: if
 // a probe was cut off, the tree goes on below the depth limit, and may be any amount larger.
@@ -20,6 +20,10 @@ pub type Source = counted | probed(Size)
 // `tally` is this probe's own estimate of the total, including the depths that were counted, and
 // `depth` is the deepest one that it covers.
 pub data Probe { tally: Tally, depth: Size, is_cut_off: Bool }
+
+// The probe at this position supplies more than half of a measure's total, and `share` says how
+// much, up to 1. Such a total rests on one lucky branch, and another run may be far from it.
+pub data Warning { measure: Measure, probe: Size, share: F64 }
 
 // Returns the total for the depths that were reached, whether or not those are the whole tree.
 pub fn Report.total_reached(self) -> Figures {

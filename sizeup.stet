@@ -18,11 +18,13 @@ pub type Amount = amount.Amount
 pub type Cost = tally.Cost
 pub type Figures = report.Figures
 pub type Level = report.Level
+pub type Measure = tally.Measure
 pub type Probe = report.Probe
 pub type Report = report.Report
 pub type Source = report.Source
 pub type Tally = tally.Tally
 pub type Total = report.Total
+pub type Warning = report.Warning
 
 pub type Positive = Int where it >= 1
 

@@ -154,3 +154,39 @@ test "a seed repeats its report" (sprouts: [Sprout], seed: u8) {
   model = Model(sprouts)
   expect estimate_model(model, options, seed) == estimate_model(model, options, seed)
 }
+
+// The root has 100 children. All are leaves but the first, which has 2^41 - 2 descendants.
+fn needle_children(node: (Int, Int)) -> List<(Int, Int)> {
+  match node {
+    (0, _) => List.filled_by(100, position => (1, position))
+    (1..=40, 0) => [(node.0 + 1, 0), (node.0 + 1, 0)]
+    else => []
+  }
+}
+
+test "there's a warning when just one probe finds a huge subtree" {
+  var runs_warned = 0
+  for seed in 0..20 {
+    var rng = random.new(seed)
+    options = Options { exact_budget: 1, probes: 100 }
+    found = estimate((0, 0), needle_children, edit rng, options: options)
+    if found.probes.count(probe => probe.depth == 41) == 1 {
+      expect found.warnings.map(warning => warning.measure) == [Measure.nodes, Measure.cost]
+      expect found.probes[found.warnings[0].probe].depth == 41
+      runs_warned += 1
+    } else {
+      expect found.warnings.is_empty()
+    }
+  }
+
+  expect runs_warned > 0
+}
+
+test "a category for that subtree makes every probe right" {
+  var rng = random.new(1)
+  options = Options { exact_budget: 1, probes: 100 }
+  found =
+    estimate((0, 0), needle_children, edit rng, category: node => node.1 == 0, options: options)
+  expect found.probes.all(probe => probe.tally.nodes.to_int() == 99 + (1 << 41))
+  expect found.warnings.is_empty()
+}

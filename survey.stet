@@ -1,7 +1,8 @@
 // Adds up the counted depths and the probes into a report.
 import ./descent { Descent }
-import ./report { Figures, Level, Probe, Report }
-import ./tally { Tally, total_of }
+import ./report { Figures, Level, Probe, Report, Warning }
+import ./spread { find_dominant }
+import ./tally { Measure, Tally, total_of }
 
 pub type Survey {
   counted: List<Tally>,
@@ -48,7 +49,14 @@ pub fn Survey.report(self) -> Report {
     total: if is_cut_off { :cut_off(figures) } else { :estimated(figures) },
     levels: counted_levels(@counted) + probed,
     probes: @probes,
+    warnings: Measure.all.filter_map(measure => @warning(measure)),
   }
+}
+
+fn Survey.warning(self, measure: Measure) -> Warning? {
+  values = @probes.map(probe => probe.tally.get(measure))
+  dominant = try find_dominant(values, @counted_total.get(measure))
+  Warning { measure, probe: dominant.probe, share: dominant.share }
 }
 
 pub fn exact_report(counted: [Tally]) -> Report {
@@ -56,6 +64,7 @@ pub fn exact_report(counted: [Tally]) -> Report {
     total: :exact(Figures.mean(total_of(counted), 1)),
     levels: counted_levels(counted),
     probes: [],
+    warnings: [],
   }
 }
 

@@ -10,9 +10,19 @@ pub data Facts { is_solution: Bool, cost: Cost }
 
 pub data Tally { nodes: Integer, solutions: Integer, cost: Integer }
 
+pub type Measure = nodes | solutions | cost
+
 pub fn Tally.zero() -> Tally {
   zero = Integer.from_int(0)
   Tally { nodes: zero, solutions: zero, cost: zero }
+}
+
+pub fn Tally.get(self, measure: Measure) -> Integer {
+  match measure {
+    :nodes => @nodes
+    :solutions => @solutions
+    :cost => @cost
+  }
 }
 
 // Counts one node as `weight` nodes like it.

@@ -1,0 +1,20 @@
+// Judges an estimate by how its probes differ. Each function takes the probes' own estimates.
+import big { Integer }
+
+// `share` is the part of the estimate that the probe at this position supplies, up to 1.
+pub data Dominant { probe: Size, share: F64 }
+
+// Finds the probe that supplies more than half of the estimate, if there is one. `counted` is the
+// part of each value that was counted exactly, which no probe gets the credit for.
+pub fn find_dominant(values: [Integer], counted: Integer) -> Dominant? {
+  total = sum_of(values)
+  probe = try values.find_where(value => value.sub(counted).mul_int(2).compare(total) > 0)
+  share = values[probe].sub(counted).divide_to_float(total) else panic("it's a part of the total")
+  Dominant { probe, share }
+}
+
+fn sum_of(values: [Integer]) -> Integer {
+  var sum = Integer.from_int(0)
+  for value in values { sum = sum.add(value) }
+  sum
+}
