@@ -1,5 +1,6 @@
 // What an estimate tells its caller.
 import ./amount { Amount }
+import ./spread
 import ./tally { Measure, Tally }
 
 // `levels[d]` is for depth d, where the root's is 0, and it ends at the deepest depth reached.
@@ -33,6 +34,14 @@ pub fn Report.total_reached(self) -> Figures {
 }
 
 pub fn Report.cut_off_count(self) -> Size { @probes.count(probe => probe.is_cut_off) }
+
+// Returns the standard error of a measure's total, as a fraction of it, and 0 for an exact count.
+// There's none with a single probe, or an estimate of 0. It only knows what the probes saw, so it's
+// too hopeful if they all missed a large subtree.
+pub fn Report.relative_error(self, measure: Measure) -> F64? {
+  if @total is :exact(_) { return 0.0 }
+  spread.relative_error(@probes.map(probe => probe.tally.get(measure)))
+}
 
 internal fn Figures.mean(sum: Tally, count: Int) -> Figures {
   Figures {

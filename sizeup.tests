@@ -190,3 +190,24 @@ test "a category for that subtree makes every probe right" {
   expect found.probes.all(probe => probe.tally.nodes.to_int() == 99 + (1 << 41))
   expect found.warnings.is_empty()
 }
+
+// The calls that a naive Fibonacci function makes. There are 2 F(n + 1) - 1 for n.
+fn fibonacci_calls(n: Int) -> List<Int> {
+  if n < 2 { [] } else { [n - 1, n - 2] }
+}
+
+test "categories steady an estimate, and its error says by how much" {
+  var rng = random.new(1)
+  options = Options { exact_budget: 10 }
+  truth = 2.0 * 10_946.0 - 1.0
+
+  plain = estimate(20, fibonacci_calls, edit rng, options: options)
+  error = plain.relative_error(:nodes) else panic("there are many probes")
+  expect 0.01 < error < 0.1
+  expect float(plain.total_reached().nodes).is_near(truth, 4.0 * error * truth)
+
+  merged = estimate(20, fibonacci_calls, edit rng, category: n => n, options: options)
+  expect merged.relative_error(:nodes) == 0.0 and float(merged.total_reached().nodes) == truth
+  expect merged.relative_error(:solutions) is none
+  expect estimate(5, fibonacci_calls, edit rng).relative_error(:solutions) == 0.0
+}

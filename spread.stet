@@ -13,6 +13,17 @@ pub fn find_dominant(values: [Integer], counted: Integer) -> Dominant? {
   Dominant { probe, share }
 }
 
+// Returns the standard error of the values' mean, as a fraction of that mean. There's none for a
+// single value, or a mean of 0.
+pub fn relative_error(values: [Integer]) -> F64? {
+  // Everything before the division is exact, so equal values give 0 however large they are.
+  total = sum_of(values)
+  total_squared = total.mul(total)
+  squares = sum_of(values.map(value => value.mul(value)))
+  scatter = squares.mul_int(values.size).sub(total_squared)
+  (try scatter.divide_to_float(total_squared.mul_int(values.size - 1))).sqrt()
+}
+
 fn sum_of(values: [Integer]) -> Integer {
   var sum = Integer.from_int(0)
   for value in values { sum = sum.add(value) }

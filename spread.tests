@@ -14,3 +14,17 @@ test "a probe that adds little to the exact count doesn't dominate" {
   expect find_dominant(integers([100, 110]), counted) is none
   expect find_dominant(integers([100, 700]), counted) == Dominant { probe: 1, share: 0.75 }
 }
+
+test "the relative error is the textbook's, at any scale" (samples: [u8]) {
+  scale = Integer.from_int(7).pow(each(0, 500))
+  found = relative_error(samples.map(sample => scale.mul_int(sample)))
+  if samples.size < 2 or samples.all(sample => sample == 0) {
+    expect found is none
+    return
+  }
+
+  n = F64(samples.size)
+  mean = samples.sum(sample => F64(sample)) / n
+  variance = samples.sum(sample => (F64(sample) - mean).powi(2)) / (n - 1.0)
+  expect found is some(error) and error.is_near((variance / n).sqrt() / mean, 1e-9)
+}
