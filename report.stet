@@ -1,4 +1,5 @@
 // What an estimate tells its caller.
+import unicode
 import ./amount { Amount }
 import ./spread
 import ./tally { Measure, Tally }
@@ -41,6 +42,68 @@ pub fn Report.cut_off_count(self) -> Size { @probes.count(probe => probe.is_cut_
 pub fn Report.relative_error(self, measure: Measure) -> F64? {
   if @total is :exact(_) { return 0.0 }
   spread.relative_error(@probes.map(probe => probe.tally.get(measure)))
+}
+
+// A few lines that give the label, the totals and any warnings.
+pub Report is Shown {
+  fn text(self) -> Text {
+    total = @total_reached()
+    var lines: List<Text> = [@heading()]
+    for measure in Measure.all {
+      lines.push("  {measure.name}: {total.get(measure)}{@error_note(measure)}")
+    }
+
+    for warning in @warnings { lines.push("Warning: {warning}") }
+    lines.join("\n")
+  }
+}
+
+fn Report.heading(self) -> Text {
+  probes = @probes.size.with_noun("probe", "probes")
+  depth = @levels.size - 1
+  match @total {
+    :exact(_) => "Counted exactly, to the bottom at depth {depth}:"
+    :estimated(_) => "Estimated from {probes}, which reached depth {depth}:"
+    :cut_off(_) => "Estimated only to depth {depth}, with {@cut_off_count()} of {probes} cut off:"
+  }
+}
+
+fn Report.error_note(self, measure: Measure) -> Text {
+  if @total is :exact(_) { return "" }
+  if @probes.all(probe => probe.tally.get(measure).is_zero()) { return " (none seen)" }
+  error = @relative_error(measure) else return ""
+  " (standard error {percent(error)})"
+}
+
+pub Warning is Shown {
+  fn text(self) -> Text {
+    "one probe supplies {percent(@share)} of the {@measure.name}. Try more probes or categories."
+  }
+}
+
+fn percent(fraction: F64) -> Text { "{(100.0 * fraction).to_fixed(1)}%" }
+
+// Returns a table with a line for each depth.
+pub fn Report.depth_table(self) -> Text {
+  var rows: List<List<Text>> = [["depth", "nodes", "solutions", "cost", "from"]]
+  for depth, Level { figures, source } in @levels {
+    origin: Text = match source {
+      :counted => "exact count"
+      :probed(count) => count.with_noun("probe", "probes")
+    }
+
+    rows.push(["{depth}", "{figures.nodes}", "{figures.solutions}", "{figures.cost}", origin])
+  }
+
+  unicode.format_table(rows, [:right, :right, :right, :right])
+}
+
+pub fn Figures.get(self, measure: Measure) -> Amount {
+  match measure {
+    :nodes => @nodes
+    :solutions => @solutions
+    :cost => @cost
+  }
 }
 
 internal fn Figures.mean(sum: Tally, count: Int) -> Figures {
