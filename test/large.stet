@@ -1,0 +1,37 @@
+// Times large estimates of uniform trees, and checks each against its true size.
+import big { Integer }
+import random
+import sizeup { Options }
+
+data WrongCount { name: Text }
+
+// A node is its depth and its position among its siblings.
+fn run(name: Str, width: Size, kinds: Int, options: Options) {
+  start = Clock.monotonic()
+  height = options.depth_limit
+  var rng = random.new(1)
+  report = sizeup.estimate(
+    (0, 0),
+    node => List.filled_by(if node.0 < height { width } else { 0 }, at => (node.0 + 1, at)),
+    edit rng,
+    category: node => node.1 % kinds,
+    options: options,
+  )
+
+  // The tree has (width^(height + 1) - 1) / (width - 1) nodes.
+  nodes = report.total_reached().nodes
+  if nodes.rounded().mul_int(width - 1).add_int(1) != Integer.from_int(width).pow(height + 1) {
+    fail WrongCount { name }
+  }
+
+  Console.print("{name}: {nodes} nodes in {Clock.monotonic() - start}")
+}
+
+fn main() {
+  run("the defaults, all the way to the depth limit", 3, 1, Options {})
+  run("a budget of 10 million", 2, 1, Options { exact_budget: 10_000_000, depth_limit: 22 })
+  run("100,000 probes", 3, 1, Options { probes: 100_000, depth_limit: 30 })
+  run("20,000 depths", 2, 1, Options { probes: 10, depth_limit: 20_000 })
+  run("100,000 children each", 100_000, 1, Options { probes: 10, depth_limit: 10 })
+  run("100 categories", 100, 100, Options { probes: 100, depth_limit: 12 })
+}
