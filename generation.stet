@@ -5,13 +5,22 @@ import ./dice { Dice }
 import ./tally { Facts, Tally }
 
 // A node that stands for `weight` nodes of its category.
-pub data Representative<Node: Owned> { node: Node, weight: Integer }
+pub data Representative<Node: Owned + Copy> { node: Node, weight: Integer }
 
-pub type Generation<Node: Owned, Category: Key + Owned + Copy> {
+pub type Generation<Node: Owned + Copy, Category: Key + Owned + Copy> {
   pub readonly members: Map<Category, Representative<Node>>,
 }
 
 pub fn Generation.new() -> Generation<Node, Category> { Generation { members: Map() } }
+
+// How many nodes the generation stands for.
+pub spec fn Generation.weight(self) -> Int {
+  @members.values().sum(member => member.weight.value())
+}
+
+pub spec fn Generation.weight_of(self, category: Category) -> Int {
+  if @members.get(category) is some(member) { member.weight.value() } else { 0 }
+}
 
 // Adds a node's weight to its category. The node takes over as the representative with a chance
 // equal to its share of the new total. So in the end each node that was merged is there in
@@ -23,6 +32,12 @@ pub fn Generation.merge(
   weight: Integer,
   edit dice: any Dice,
 ) {
+  claim @weight() == (old self).weight() + weight.value()
+  claim @weight_of(old category) == (old self).weight_of(old category) + weight.value()
+  claim every other: Category {
+    other == old category or identical(@members.get(other), (old @members).get(other))
+  }
+
   if edit @members.get(category) is some(member) {
     member.weight = member.weight.add(weight)
     if dice.wins(weight, member.weight) { member.node = node }
@@ -32,11 +47,9 @@ pub fn Generation.merge(
 }
 
 // Merges a random node from each group, which stands for the whole group.
-pub fn Generation.merge_groups<Node: Owned + Copy, Category: Key + Owned + Copy>(
-  edit self,
-  groups: Map<Category, List<Node>>,
-  edit dice: any Dice,
-) {
+pub fn Generation.merge_groups(edit self, groups: Map<Category, List<Node>>, edit dice: any Dice) {
+  claim @weight() == (old self).weight() + groups.values().sum(nodes => nodes.size)
+
   for category, nodes in groups {
     node = nodes[dice.pick(nodes.size)]
     @merge(category, node, Integer.from_int(nodes.size), edit dice)
@@ -44,15 +57,23 @@ pub fn Generation.merge_groups<Node: Owned + Copy, Category: Key + Owned + Copy>
 }
 
 // Returns the generation one depth down, where each child starts with its parent's weight.
-pub fn Generation.next<Node: Owned, Category: Key + Owned + Copy, E>(
+pub fn Generation.next<Node: Owned + Copy, Category: Key + Owned + Copy, E>(
   self,
   children: fn(Node) -> List<Node> fails E,
   category: fn(Node) -> Category,
   edit dice: any Dice,
 ) -> Generation<Node, Category> fails E {
+  claim if succeeds {
+    result.weight()
+      == @members.values().sum(parent => parent.weight.value() * children(parent.node).size)
+  }
+
   var next = Generation<Node, Category>.new()
   for _, parent in @members {
-    for child in take children(parent.node) {
+    spec before = next.weight()
+    for at, child in take children(parent.node) {
+      invariant next.weight() == before + parent.weight.value() * at
+
       key = category(child)
       next.merge(key, child, parent.weight, edit dice)
     }
@@ -62,6 +83,8 @@ pub fn Generation.next<Node: Owned, Category: Key + Owned + Copy, E>(
 }
 
 pub fn Generation.tally(self, facts: fn(Node) -> Facts) -> Tally {
+  claim result.nodes.value() == @weight()
+
   var tally = Tally.zero()
   for _, member in @members { tally.count(facts(member.node), member.weight) }
   tally
