@@ -35,6 +35,10 @@ pub fn Start.descend<Node: Owned + Copy, Category: Key + Owned + Copy, E>(
   category: fn(Node) -> Category,
   edit dice: any Dice,
 ) -> Descent fails E {
+  // It covers nothing below the limit, and it's cut off nowhere else.
+  claim if succeeds { result.levels.size <= max(0, depth_limit + 1 - @depth) }
+  claim if succeeds and result.is_cut_off { @depth + result.levels.size > depth_limit }
+
   // The listed nodes join every probe, so none can miss what the exact count has already seen.
   var parents = Generation<Node, Category>.new()
   parents.merge_groups(@unopened, edit dice)

@@ -55,6 +55,16 @@ pub fn estimate<Node: Owned + Copy, Category: Key + Owned + Copy, E>(
   category: fn(Node) -> Category = one_category,
   options: Options = Options {},
 ) -> Report fails E {
+  // One probe that was cut off is enough to change the label.
+  claim if succeeds {
+    (result.total is :cut_off(_)) == result.probes.any(probe => probe.is_cut_off)
+  }
+
+  // An estimate has all of its probes, and nothing from below the depth limit.
+  claim if succeeds and result.total is not :exact(_) {
+    result.probes.size == options.probes and result.levels.size <= options.depth_limit + 1
+  }
+
   var top = count_top(root, options.exact_budget, children, node => {
     Facts { is_solution: is_solution(node), cost: cost(node) }
   })

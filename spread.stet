@@ -7,6 +7,13 @@ pub data Dominant { probe: Size, share: F64 }
 // Finds the probe that supplies more than half of the estimate, if there is one. `counted` is the
 // part of each value that was counted exactly, which no probe gets the credit for.
 pub fn find_dominant(values: [Integer], counted: Integer) -> Dominant? {
+  claim (result is not none)
+    == values.any(value => 2 * (value.value() - counted.value()) > values.sum(v => v.value()))
+  claim if result is some(found) {
+    found.probe < values.size
+      and 2 * (values[found.probe].value() - counted.value()) > values.sum(v => v.value())
+  }
+
   total = sum_of(values)
   probe = try values.find_where(value => value.sub(counted).mul_int(2).compare(total) > 0)
   share = values[probe].sub(counted).divide_to_float(total) else panic("it's a part of the total")
@@ -25,6 +32,8 @@ pub fn relative_error(values: [Integer]) -> F64? {
 }
 
 fn sum_of(values: [Integer]) -> Integer {
+  claim result.value() == values.sum(value => value.value())
+
   var sum = Integer.from_int(0)
   for value in values { sum = sum.add(value) }
   sum

@@ -21,6 +21,11 @@ pub fn Survey.new(counted: [Tally]) -> Survey {
 }
 
 pub fn Survey.add(edit self, descent: Descent) {
+  claim identical(@counted, old @counted)
+    and @probed.size == max(old @probed.size, descent.levels.size)
+  claim @probes.size == old @probes.size + 1 and identical(@probes[..old @probes.size], old @probes)
+  claim @probes[old @probes.size].is_cut_off == descent.is_cut_off
+
   @probed.grow_to(descent.levels.size, LevelSum { sum: Tally.zero(), reached: 0 })
   for step, tally in descent.levels {
     edit level = @probed[step]
@@ -37,6 +42,10 @@ pub fn Survey.add(edit self, descent: Descent) {
 
 pub fn Survey.report(self) -> Report {
   require not @probes.is_empty()
+
+  claim identical(result.probes, @probes) and result.levels.size == @counted.size + @probed.size
+  claim result.total is not :exact(_)
+  claim (result.total is :cut_off(_)) == @probes.any(probe => probe.is_cut_off)
 
   // A probe that ended above a depth estimates 0 for it, so each mean is over all of the probes.
   probed = @probed.map(level => {
@@ -60,6 +69,8 @@ fn Survey.warning(self, measure: Measure) -> Warning? {
 }
 
 pub fn exact_report(counted: [Tally]) -> Report {
+  claim result.total is :exact(_) and result.probes.is_empty()
+
   Report {
     total: :exact(Figures.mean(total_of(counted), 1)),
     levels: counted_levels(counted),
