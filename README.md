@@ -1,2 +1,89 @@
 # sizeup
-Estimates the size and cost of a search tree that's too large to explore, by sending random probes down it.
+Will that exhaustive search take a minute or a century? sizeup estimates a tree's nodes, solutions and cost without exploring it. It counts the top exactly, and sends random probes down the rest. At each depth, a probe merges similar branches into one weighted representative, which steadies the estimate. The method is Knuth's (1975), with Chen's categories (1992).
+
+## Use it
+Add the package with `stet add PATH_TO_THIS_FOLDER local/sizeup`. This program sizes up a search for the sets of numbers from 1 to 100 that add up to 1,000:
+
+```stet
+import random
+import local/sizeup
+
+// The numbers up to `last` have been taken or skipped, and those that were taken add up to `sum`.
+data Choice { last: Int, sum: Int }
+
+fn next_choices(choice: Choice) -> List<Choice> {
+  last = choice.last + 1
+  if last > 100 or choice.sum + last > 1000 { return [] }
+  [Choice { last, sum: choice.sum }, Choice { last, sum: choice.sum + last }]
+}
+
+fn main() {
+  var rng = random.new(1)
+  report = sizeup.estimate(
+    Choice { last: 0, sum: 0 },
+    next_choices,
+    edit rng,
+    is_solution: choice => choice.sum == 1000,
+    cost: _ => 20,  // nanoseconds
+    category: choice => choice.sum / 25,
+  )
+
+  Console.print("{report}")
+  match report.total {
+    :exact(total) | :estimated(total) => Console.print("That's {total.cost} ns.")
+    :cut_off(_) => Console.print("The tree goes below the depth limit, so its cost isn't known.")
+  }
+}
+```
+```text
+Estimated from 1,000 probes, which reached depth 100:
+  nodes: 5.62e22 (standard error 1.4%)
+  solutions: 6.04e20 (standard error 3.8%)
+  cost: 1.12e24 (standard error 1.4%)
+That's 1.12e24 ns.
+```
+
+demo/main.stet does the same for the n queens puzzle, and turns the cost into days or years. Build it with `stet build demo/main.stet -o tmp/demo`.
+
+## What you pass
+`estimate(root, children, edit rng)` needs nothing more. A node is any value that can be copied and holds no borrows. If `children` fails, so does `estimate`, which is a way to cancel it. The rest is optional:
+
+| Argument | What it is | Default |
+|-|-|-|
+| `is_solution` | Whether a node is a solution. It needn't be a leaf | None is |
+| `cost` | The cost of visiting one node, as a whole number of your own unit, 0 or more | 1 |
+| `category` | Any Map key. Give the same one to nodes whose subtrees should be about as large | One for all |
+| `options` | `sizeup.Options { exact_budget: 10_000, probes: 1000, depth_limit: 1000 }`, or some of those fields | Those values |
+
+Any categories give estimates that are right on average, and good ones give steadier estimates. A probe lists the children of one node per category at each depth, so keep to tens or hundreds. If every node has its own category, each probe is the whole search.
+
+## What you get
+| In the report | What it is |
+|-|-|
+| `total` | The `nodes`, `solutions` and `cost`, inside a label. `:exact` means that the tree has no more nodes than the budget. `:cut_off` means that a probe was stopped by the depth limit, so the figures leave out what's below it. Otherwise it's `:estimated` |
+| `total_reached()` | Those figures, whatever their label |
+| `levels` | The same figures for each depth that was reached, with the root at 0. Each says whether it was counted, or how many probes reached it |
+| `warnings` | One for each of nodes, solutions and cost of which a single probe supplies more than half |
+| `probes`, `cut_off_count()` | Each probe's own totals, its depth and whether it was cut off, and how many were |
+| `relative_error(:nodes)` | A total's standard error, as a fraction of it. Also `:solutions` and `:cost` |
+| `"{report}"`, `depth_table()` | A summary, and the levels as a table |
+
+Each figure is an `Amount`, an exact fraction that can't overflow. Print it, or call `rounded()` for a `big.Integer` or `to_float()` for an optional F64.
+
+Probes know nothing of a subtree that all of them miss. If rare branches hold most of your tree, the estimate is usually too low, and may come with a small error and no warning. Give such branches a category of their own. For the same reason, an estimate of 0 solutions doesn't mean that there are none.
+
+## What's proved, and what's tested
+The proofs are checked for a tree of any shape whose nodes and categories are Ints (proved.stet), and for the demo's. They take your functions to give the same answer each time.
+
+Proved:
+- The exact count has the right nodes, solutions and cost at each depth that it finishes. It reaches the bottom if the tree fits the budget, and never otherwise.
+- Merging adds a node's whole weight to its category, and leaves the other categories alone. A step down gives a total weight of each parent's weight times its number of children.
+- The total is labeled `:cut_off` exactly when one of the report's probes is marked as cut off. A report that isn't exact has all the probes that you asked for, and no level below the depth limit.
+- Given the probes' totals, the check for dominance finds a probe exactly when one supplies more than half.
+
+Only tested:
+- The exact count reaches the report unchanged and labeled `:exact`, and a dominant probe becomes a warning.
+- With uniform branching, every probe gives the true node count. That's tested on generated trees, and on one of about 10^6020 nodes.
+- Estimates are right on average. On generated trees of ten nodes, a test goes through every outcome of a probe's random choices. The choices' odds are tested by sampling.
+- A probe is marked as cut off exactly when the limit shortened it, and one that isn't never estimates fewer nodes than the budget.
+- The averages, standard errors and text.
