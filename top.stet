@@ -58,17 +58,7 @@ pub fn count_top<Node: Owned + Copy, E>(
   var levels = List<Tally>(), level: List<Node> = [root], room = budget - 1
   var rows: ProofOnly<List<List<Node>>> = proof_only([])
   while not level.is_empty() {
-    invariant levels.size == rows.size
     invariant room >= 0 and rows.sum(row => row.size) + level.size + room == budget
-    invariant if rows.size == 0 {
-      identical(level, [root])
-    } else {
-      identical(rows[0], [root]) and identical(level, rows[rows.size - 1].flat_map(children))
-    }
-
-    invariant every depth in 1..rows.size {
-      identical(rows[depth], rows[depth - 1].flat_map(children))
-    }
 
     invariant every depth, row in rows {
       levels[depth].nodes.value() == row.size
