@@ -1,7 +1,9 @@
+import arrays
 import big { Integer }
 import random
 import ./dice { Choices }
 import ./model { Color, Model, Sprout }
+import ./sizeup { Figures, Options }
 import ./top { count_top }
 
 // Dice that give each possible series of outcomes in turn, like an odometer. The probability of the
@@ -99,4 +101,40 @@ test "a limit only shortens a probe, and it's cut off if so" (sprouts: [Sprout],
     expect short.levels == whole.levels.first_items(max(0, limit + 1 - start.depth))
     expect short.is_cut_off == (short.levels.size < whole.levels.size)
   }
+}
+
+// `estimate` takes a real Rng, so the odometer can't drive it. This carries the test of the average
+// over to it, by showing that it sends those same probes and reports their plain mean.
+test "an estimate is the mean of those probes" (sprouts: [Sprout], seed: u8, limit: u8) {
+  model = Model(sprouts)
+  options = Options { exact_budget: 1 + Int(seed) % model.size(), probes: 4, depth_limit: limit }
+  start = start_of(model, options.exact_budget) else return
+  var rng = random.new(seed)
+  descents = List.filled_by(4, _ => probe(model, start, limit, edit rng))
+  counted = List.filled_by(min(start.depth, Int(limit) + 1), d => model.tally(model.nodes_at(d)))
+  paths = descents.map(descent => counted + descent.levels)
+
+  found = model.estimate(options, seed)
+  for at, path in paths {
+    expect columns(found.probes[at].tally) == added(path)
+    expect found.probes[at].depth == path.size - 1
+    expect found.probes[at].is_cut_off == descents[at].is_cut_off
+  }
+
+  expect times_four(found.total_reached()) == added(paths.flat_map(path => path))
+  expect found.levels.size == paths.map(path => path.size).max()
+  for depth, level in found.levels {
+    expect times_four(level.figures) == added(paths.filter_map(path => path.get(depth)))
+  }
+}
+
+fn added(tallies: [Tally]) -> [Int; 3] {
+  arrays.map([0, 1, 2], i => tallies.sum(tally => columns(tally)[i]))
+}
+
+// A float holds a small number of quarters exactly.
+fn times_four(figures: Figures) -> [Int; 3] {
+  arrays.map([figures.nodes, figures.solutions, figures.cost], amount => {
+    (4.0 * (amount.to_float() else panic("it's small"))).to_int() else panic("it's small")
+  })
 }

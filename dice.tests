@@ -16,3 +16,12 @@ test "a part that is the whole always wins" (seed: u32, shift: u8) {
   var rng = random.new(seed)
   expect rng.wins(whole, whole)
 }
+
+test "each choice is picked equally often" {
+  count = each(1, 2, 3, 8)
+  var rng = random.new(1), picked = List.filled(count, 0)
+  for _ in 0..1000 * count { picked[rng.pick(count)] += 1 }
+
+  // That's at least four standard deviations.
+  for times in picked { expect (times - 1000).abs() < 120 }
+}

@@ -1,5 +1,7 @@
 // Small trees for tests, and their true sizes, which are worked out without the package's code.
 import big { Integer }
+import random
+import ./sizeup { Options, Report }
 import ./tally { Facts, Tally }
 
 pub type Color = red | green | blue
@@ -36,6 +38,20 @@ pub fn Model.facts(self, node: Int) -> Facts {
 pub fn Model.tally(self, nodes: [Int]) -> Tally {
   solutions = nodes.count(node => @sprouts[node].is_solution)
   tally_of(nodes.size, solutions, nodes.sum(node => Int(@sprouts[node].cost)))
+}
+
+// Runs the package on this tree. Nothing above depends on it.
+pub fn Model.estimate(self, options: Options, seed: Int) -> Report {
+  var rng = random.new(seed)
+  sizeup.estimate(
+    0,
+    node => @children(node),
+    edit rng,
+    is_solution: node => @sprouts[node].is_solution,
+    cost: node => @sprouts[node].cost,
+    category: node => @sprouts[node].color,
+    options,
+  )
 }
 
 pub fn tally_of(nodes: Int, solutions: Int, cost: Int) -> Tally {

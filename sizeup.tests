@@ -4,19 +4,6 @@ import ./model { Model, Sprout }
 type Few = Int where 1 <= it <= 12
 type Width = Int where 1 <= it <= 5
 
-fn estimate_model(model: Model, options: Options, seed: Int) -> Report {
-  var rng = random.new(seed)
-  estimate(
-    0,
-    node => model.children(node),
-    edit rng,
-    is_solution: node => model.sprouts[node].is_solution,
-    cost: node => model.sprouts[node].cost,
-    category: node => model.sprouts[node].color,
-    options,
-  )
-}
-
 fn whole(figures: Figures) -> Tally {
   Tally {
     nodes: figures.nodes.rounded(),
@@ -30,7 +17,7 @@ fn float(value: Amount) -> F64 { value.to_float() else panic("it's small") }
 test "a tree that fits is counted exactly, at any depth limit" (sprouts: [Sprout], limit: u8) {
   model = Model(sprouts)
   exact_budget = each(model.size(), Int.max_value())
-  found = estimate_model(model, Options { exact_budget, depth_limit: limit }, 1)
+  found = model.estimate(Options { exact_budget, depth_limit: limit }, 1)
   expect found.total is :exact(total) and whole(total) == model.tally(model.nodes())
   expect found.probes.is_empty() and found.levels.size == model.height() + 1
   for depth, level in found.levels {
@@ -42,7 +29,7 @@ test "any other is probed, and its report adds up" (sprouts: [Sprout], budget: F
   model = Model(sprouts)
   if model.size() <= budget { return }
   depth_limit = limit - 1
-  found = estimate_model(model, Options { exact_budget: budget, probes: 7, depth_limit }, limit)
+  found = model.estimate(Options { exact_budget: budget, probes: 7, depth_limit }, limit)
   expect found.total is not :exact(_) and found.probes.size == 7
   expect (found.total is :cut_off(_)) == (found.cut_off_count() > 0)
   expect found.levels.size <= min(depth_limit, model.height()) + 1
@@ -66,6 +53,33 @@ test "any other is probed, and its report adds up" (sprouts: [Sprout], budget: F
   expect float(total.nodes).is_near(found.levels.sum(l => float(l.figures.nodes)), 1e-6)
   expect float(total.solutions).is_near(found.levels.sum(l => float(l.figures.solutions)), 1e-6)
   expect float(total.cost).is_near(found.levels.sum(l => float(l.figures.cost)), 1e-6)
+}
+
+// Nothing is merged, so nothing is left to chance, and the probes have to match the model.
+test "with a category for each node, every figure is true" (sprouts: [Sprout], limit: Few) {
+  model = Model(sprouts)
+  depth_limit = limit - 1
+  covered = model.tally(model.nodes().filter(node => model.depths[node] <= depth_limit))
+  for exact_budget in 1..min(model.size(), 12) {
+    var rng = random.new(1)
+    found = estimate(
+      0,
+      node => model.children(node),
+      edit rng,
+      is_solution: node => model.sprouts[node].is_solution,
+      cost: node => model.sprouts[node].cost,
+      category: node => node,
+      options: Options { exact_budget, probes: 2, depth_limit },
+    )
+
+    expect whole(found.total_reached()) == covered
+    expect found.probes.all(probe => probe.tally == covered)
+    expect found.cut_off_count() == if model.height() > depth_limit { 2 } else { 0 }
+    expect found.levels.size == min(depth_limit, model.height()) + 1
+    for depth, level in found.levels {
+      expect whole(level.figures) == model.tally(model.nodes_at(depth))
+    }
+  }
 }
 
 // A node is its depth and its position among its siblings.
@@ -152,7 +166,7 @@ test "a failure in listing children is passed on, from the count or from a probe
 test "a seed repeats its report" (sprouts: [Sprout], seed: u8) {
   options = Options { exact_budget: 2, probes: 5 }
   model = Model(sprouts)
-  expect estimate_model(model, options, seed) == estimate_model(model, options, seed)
+  expect model.estimate(options, seed) == model.estimate(options, seed)
 }
 
 // The root has 100 children. All are leaves but the first, which has 2^41 - 2 descendants.
