@@ -10,12 +10,13 @@
 3. The estimates are right on average, whatever categories I choose. Merging branches neither loses weight nor invents it.
 4. If a probe was cut off, I'm told, and the estimate has nothing from below the depth limit.
 5. If one probe supplies most of an estimate, I'm warned.
-6. I'm never told that my tree has fewer nodes than were already seen in it, at the depths that the estimate covers.
+6. I'm never told that my tree has fewer nodes than the exact count saw in it, at the depths that the estimate covers.
 
 ## Other rules
 - The same tree, options and seed give the same report.
 - A probe that finds only leaves at the depth limit isn't cut off. Finding that out lists the children of its nodes at the limit.
 - If the exact count gets past the depth limit and then runs out of budget, every probe is reported as cut off.
 - A probe gets no credit for the depths that were counted exactly, so one that adds little to them doesn't dominate. A lone probe does if it supplies most of the total.
+- An estimate can be less than the number of nodes that the probes saw between them, since rule 3 needs the plain average.
 - A probe that ends above a depth counts as 0 in that depth's average.
 - An amount of 10^12 or more is printed to three significant digits, even if it's exact. `rounded()` has all of its digits.

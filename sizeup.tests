@@ -127,6 +127,58 @@ test "a limit above where the count stopped still cuts the estimate there" {
   expect found.cut_off_count() == 1000 and found.levels.size == depth_limit + 1
 }
 
+// The nodes that a breadth-first search has seen by the time that it's over its budget.
+fn seen_within(model: Model, budget: Int) -> List<Int> {
+  var seen: List<Int> = [0], opened = 0
+  while opened < seen.size and seen.size <= budget {
+    seen.append(model.children(seen[opened]))
+    opened += 1
+  }
+
+  seen
+}
+
+test "no figure is below the nodes that the exact count saw" (sprouts: [Sprout], limit: Few) {
+  model = Model(sprouts)
+  depth_limit = limit - 1
+  for exact_budget in 1..=min(model.size(), 12) {
+    seen = seen_within(model, exact_budget).map(node => model.depths[node])
+    covered = seen.count(depth => depth <= depth_limit)
+    found = model.estimate(Options { exact_budget, probes: 3, depth_limit }, exact_budget)
+    expect float(found.total_reached().nodes) >= F64(covered)
+    expect found.probes.all(probe => probe.tally.nodes.compare(Integer.from_int(covered)) >= 0)
+    for depth in seen.filter(depth => depth <= depth_limit) {
+      expect float(found.levels[depth].figures.nodes) >= F64(seen.count(other => other == depth))
+    }
+  }
+}
+
+// The root has two children: a leaf, and the first of a chain of 101 nodes.
+fn leaf_and_chain(node: Int) -> List<Int> {
+  match node {
+    0 => [-1, 1]
+    1..=100 => [node + 1]
+    else => []
+  }
+}
+
+test "but an estimate can be below what its probes saw, and is right on average" {
+  var sum = 0.0, runs_with_one = 0
+  for seed in 0..1000 {
+    var rng = random.new(seed)
+    found = estimate(0, leaf_and_chain, edit rng, options: Options { exact_budget: 2, probes: 3 })
+    nodes = found.total_reached().nodes
+    sum += float(nodes)
+    if found.probes.count(probe => probe.depth == 101) == 1 {
+      expect "{nodes}" == "69.7"
+      runs_with_one += 1
+    }
+  }
+
+  // A probe gives 3 or 203, so that's about four standard deviations.
+  expect runs_with_one > 0 and (sum / 1000.0).is_near(103.0, 7.5)
+}
+
 test "a large family that the count ran into is in every probe" {
   var rng = random.new(1)
   found = estimate(
