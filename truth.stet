@@ -1,0 +1,55 @@
+// What's true of the caller's tree, for the claims to compare a report with. None of it ever runs,
+// and it shares nothing with the code that it judges.
+import ./tally { Facts, Measure }
+
+// The nodes at a depth, from left to right.
+pub spec fn row_at<Node: Exact>(
+  root: Node,
+  children: fn(Node) -> List<Node>,
+  depth: Int,
+) -> List<Node> {
+  if depth <= 0 { [root] } else { row_at(root, children, depth - 1).flat_map(children) }
+}
+
+// The nodes at all of the depths before this one.
+pub spec fn nodes_above<Node: Exact>(
+  root: Node,
+  children: fn(Node) -> List<Node>,
+  depth: Int,
+) -> List<Node> {
+  if depth <= 0 { return [] }
+  nodes_above(root, children, depth - 1) + row_at(root, children, depth - 1)
+}
+
+// The tree has no more nodes than this, however far down one looks.
+pub spec fn fits<Node: Exact>(root: Node, children: fn(Node) -> List<Node>, budget: Int) -> Bool {
+  every depth: Int { nodes_above(root, children, depth).size <= budget }
+}
+
+pub spec fn true_amount<Node: Exact>(
+  nodes: [Node],
+  measure: Measure,
+  facts: fn(Node) -> Facts,
+) -> Int {
+  match measure {
+    :nodes => nodes.size
+    :solutions => nodes.count(node => facts(node).is_solution)
+    :cost => nodes.sum(node => facts(node).cost)
+  }
+}
+
+// There's nothing below an empty depth.
+pub proof fn ends_at<Node: Exact>(
+  root: Node,
+  children: fn(Node) -> List<Node>,
+  end: Int,
+  depth: Int,
+) {
+  require row_at(root, children, end).size == 0
+
+  claim nodes_above(root, children, depth).size <= nodes_above(root, children, end).size
+  claim if depth >= end {
+    row_at(root, children, depth).size == 0
+      and identical(nodes_above(root, children, depth), nodes_above(root, children, end))
+  }
+}
