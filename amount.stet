@@ -4,6 +4,13 @@ import big { Integer }
 
 pub type Amount { sum: Integer, count: Int } where not sum.negative and count >= 1
 
+// The amount is exactly `sum / count`.
+pub spec fn Amount.is_mean(self, sum: Int, count: Int) -> Bool {
+  @sum.value() == sum and @count == count
+}
+
+pub spec fn Amount.is_exactly(self, n: Int) -> Bool { @is_mean(n, 1) }
+
 internal fn Amount.mean(take sum: Integer, count: Int) -> Amount {
   require not sum.negative, count >= 1
 
@@ -11,7 +18,11 @@ internal fn Amount.mean(take sum: Integer, count: Int) -> Amount {
 }
 
 // Returns the nearest whole number, with a half rounded up. An exact count comes back unchanged.
-pub fn Amount.rounded(self) -> Integer { rounded_quotient(@sum, Integer.from_int(@count)) }
+pub fn Amount.rounded(self) -> Integer {
+  claim -@count < 2 * (result.value() * @count - @sum.value()) <= @count
+
+  rounded_quotient(@sum, Integer.from_int(@count))
+}
 
 // Returns the nearest float, or none if the amount is beyond a float's range of about 1.8e308.
 pub fn Amount.to_float(self) -> F64? { @sum.divide_to_float(Integer.from_int(@count)) }

@@ -2,7 +2,7 @@
 import unicode
 import ./amount { Amount }
 import ./spread
-import ./tally { Measure, Tally }
+import ./tally { Cost, Measure, Tally }
 
 // `levels[d]` is for depth d, where the root's is 0, and it ends at the deepest depth reached.
 // There are no probes if the tree was counted exactly.
@@ -104,6 +104,18 @@ pub fn Figures.get(self, measure: Measure) -> Amount {
     :solutions => @solutions
     :cost => @cost
   }
+}
+
+// The figures are exactly those of these nodes.
+pub spec fn Figures.are_those_of<Node: Exact>(
+  self,
+  nodes: [Node],
+  is_solution: fn(Node) -> Bool,
+  cost: fn(Node) -> Cost,
+) -> Bool {
+  @nodes.is_exactly(nodes.size)
+    and @solutions.is_exactly(nodes.count(is_solution))
+    and @cost.is_exactly(nodes.sum(cost))
 }
 
 internal fn Figures.mean(sum: Tally, count: Int) -> Figures {

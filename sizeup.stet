@@ -13,6 +13,7 @@ import ./report
 import ./survey { Survey, exact_report }
 import ./tally { Facts }
 import ./top { count_top }
+import ./truth { fits, nodes_above, row_at }
 
 pub type Amount = amount.Amount
 pub type Cost = tally.Cost
@@ -55,6 +56,31 @@ pub fn estimate<Node: Owned + Copy, Category: Key + Owned + Copy, E>(
   category: fn(Node) -> Category = one_category,
   options: Options = Options {},
 ) -> Report fails E {
+  // A tree that fits the budget is labeled exact, and no other is.
+  claim if succeeds {
+    (result.total is :exact(_)) == fits(root, children, options.exact_budget)
+  }
+
+  // An exact report goes to the bottom of the tree, and its totals are true.
+  claim if succeeds and result.total is :exact(total) {
+    depths = result.levels.size
+    row_at(root, children, depths - 1).size > 0
+      and row_at(root, children, depths).size == 0
+      and total.are_those_of(nodes_above(root, children, depths), is_solution, cost)
+      and result.levels.all(level => level.source is :counted)
+      and result.probes.is_empty()
+      and result.warnings.is_empty()
+  }
+
+  // In any report, a level that says that it was counted is true.
+  claim if succeeds {
+    every depth, level in result.levels {
+      if level.source is :counted {
+        level.figures.are_those_of(row_at(root, children, depth), is_solution, cost)
+      }
+    }
+  }
+
   // One probe that was cut off is enough to change the label.
   claim if succeeds {
     (result.total is :cut_off(_)) == result.probes.any(probe => probe.is_cut_off)

@@ -2,7 +2,7 @@
 import ./descent { Descent }
 import ./report { Figures, Level, Probe, Report, Warning }
 import ./spread { find_dominant }
-import ./tally { Measure, Tally, total_of }
+import ./tally { Measure, Tally, added, total_of }
 
 pub type Survey {
   counted: List<Tally>,
@@ -44,6 +44,8 @@ pub fn Survey.report(self) -> Report {
   require not @probes.is_empty()
 
   claim identical(result.probes, @probes) and result.levels.size == @counted.size + @probed.size
+  claim starts_with_counts(result.levels, @counted)
+  claim every level in result.levels[@counted.size..] { level.source is :probed(_) }
   claim result.total is not :exact(_)
   claim (result.total is :cut_off(_)) == @probes.any(probe => probe.is_cut_off)
 
@@ -69,7 +71,11 @@ fn Survey.warning(self, measure: Measure) -> Warning? {
 }
 
 pub fn exact_report(counted: [Tally]) -> Report {
-  claim result.total is :exact(_) and result.probes.is_empty()
+  claim result.total is :exact(_) and result.probes.is_empty() and result.warnings.is_empty()
+  claim result.levels.size == counted.size and starts_with_counts(result.levels, counted)
+  claim every measure: Measure {
+    result.total_reached().get(measure).is_exactly(added(counted, measure))
+  }
 
   Report {
     total: :exact(Figures.mean(total_of(counted), 1)),
@@ -79,6 +85,17 @@ pub fn exact_report(counted: [Tally]) -> Report {
   }
 }
 
+// The first levels have these figures, unchanged, and say that they were counted.
+pub spec fn starts_with_counts(levels: [Level], counted: [Tally]) -> Bool {
+  counted.size <= levels.size and every depth, tally in counted {
+    levels[depth].source is :counted and every measure: Measure {
+      levels[depth].figures.get(measure).is_exactly(tally.get(measure).value())
+    }
+  }
+}
+
 fn counted_levels(counted: [Tally]) -> List<Level> {
+  claim result.size == counted.size and starts_with_counts(result, counted)
+
   counted.map(tally => Level { figures: Figures.mean(tally, 1), source: :counted })
 }

@@ -40,7 +40,13 @@ internal fn Tally.plus(self, other: Tally) -> Tally {
   }
 }
 
+pub spec fn added(tallies: [Tally], measure: Measure) -> Int {
+  tallies.sum(tally => tally.get(measure).value())
+}
+
 pub fn total_of(tallies: [Tally]) -> Tally {
+  claim every measure: Measure { result.get(measure).value() == added(tallies, measure) }
+
   var total = Tally.zero()
   for tally in tallies { total = total.plus(tally) }
   total

@@ -1,7 +1,7 @@
 // Counts the top of a tree exactly, one depth at a time, until the tree or the budget runs out.
 import big { Integer }
-import ./tally { Facts, Measure, Tally }
-import ./truth { ends_at, fits, nodes_above, row_at, true_amount }
+import ./tally { Facts, Measure, Tally, added }
+import ./truth { are_true, ends_at, fits, nodes_above, row_at, true_amount, true_levels_add_up }
 
 // How many nodes may be counted exactly. The root always is.
 pub type Budget = Int where it >= 1
@@ -25,12 +25,16 @@ pub fn count_top<Node: Owned + Copy, E>(
     result.levels.size >= 1 and nodes_above(root, children, result.levels.size).size <= budget
   }
 
+  claim if succeeds { are_true(result.levels, root, children, facts) }
   claim if succeeds {
-    every depth, level in result.levels {
+    every depth in 0..=result.levels.size {
       every measure: Measure {
-        level.get(measure).value() == true_amount(row_at(root, children, depth), measure, facts)
+        added(result.levels[..depth], measure)
+          == true_amount(nodes_above(root, children, depth), measure, facts)
       }
     }
+  } by {
+    true_levels_add_up(result.levels[..depth], root, children, facts, measure)
   }
 
   claim if succeeds { row_at(root, children, result.levels.size - 1).size > 0 }
@@ -57,11 +61,7 @@ pub fn count_top<Node: Owned + Copy, E>(
     invariant row_at(root, children, levels.size - 1).size > 0
     invariant room >= 0
       and nodes_above(root, children, levels.size).size + level.size + room == budget
-    invariant every depth, tally in levels {
-      every measure: Measure {
-        tally.get(measure).value() == true_amount(row_at(root, children, depth), measure, facts)
-      }
-    }
+    invariant are_true(levels, root, children, facts)
 
     levels.push(tally_each(level, facts))
 

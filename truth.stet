@@ -1,6 +1,6 @@
 // What's true of the caller's tree, for the claims to compare a report with. None of it ever runs,
 // and it shares nothing with the code that it judges.
-import ./tally { Facts, Measure }
+import ./tally { Facts, Measure, Tally, added }
 
 // The nodes at a depth, from left to right.
 pub spec fn row_at<Node: Exact>(
@@ -35,6 +35,37 @@ pub spec fn true_amount<Node: Exact>(
     :nodes => nodes.size
     :solutions => nodes.count(node => facts(node).is_solution)
     :cost => nodes.sum(node => facts(node).cost)
+  }
+}
+
+// These are the true tallies of the tree's first depths.
+pub spec fn are_true<Node: Exact>(
+  levels: [Tally],
+  root: Node,
+  children: fn(Node) -> List<Node>,
+  facts: fn(Node) -> Facts,
+) -> Bool {
+  every depth, level in levels {
+    every measure: Measure {
+      level.get(measure).value() == true_amount(row_at(root, children, depth), measure, facts)
+    }
+  }
+}
+
+pub proof fn true_levels_add_up<Node: Exact>(
+  levels: [Tally],
+  root: Node,
+  children: fn(Node) -> List<Node>,
+  facts: fn(Node) -> Facts,
+  measure: Measure,
+) {
+  require are_true(levels, root, children, facts)
+
+  claim added(levels, measure)
+    == true_amount(nodes_above(root, children, levels.size), measure, facts)
+
+  if levels.size > 0 {
+    true_levels_add_up(levels[..levels.size - 1], root, children, facts, measure)
   }
 }
 
