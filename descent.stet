@@ -3,13 +3,22 @@ import ./dice { Dice }
 import ./generation { Generation }
 import ./tally { Facts, Tally }
 import ./top { Frontier }
+import ./truth { ends_at, has_leaf, is_among, row_at }
 
 // A frontier that's sorted by category once, so that a probe can sample it without reading it all.
 // `depth` is that of the listed nodes.
-pub type Start<Node: Owned, Category: Key + Owned + Copy> {
+pub type Start<Node: Owned + Copy, Category: Key + Owned + Copy> {
   depth: Size,
   listed: Map<Category, List<Node>>,
   unopened: Map<Category, List<Node>>,
+  frontier: ProofOnly<Frontier<Node>>,
+}
+
+// Probes from here carry on where the exact count of this tree stopped.
+pub spec fn Start.is_in(self, root: Node, children: fn(Node) -> List<Node>) -> Bool {
+  @frontier.is_at(root, children, @depth)
+    and are_groups_of(@listed, @frontier.listed)
+    and are_groups_of(@unopened, @frontier.unopened)
 }
 
 // What a probe estimates for each depth that it reached, from the start's depth on.
@@ -20,8 +29,13 @@ pub fn Start.new(
   depth: Size,
   category: fn(Node) -> Category,
 ) -> Start<Node, Category> {
+  claim result.depth == depth and identical(result.frontier, old frontier)
+  claim are_groups_of(result.listed, old frontier.listed)
+  claim are_groups_of(result.unopened, old frontier.unopened)
+
   Start {
     depth,
+    frontier: proof_only(frontier),
     listed: by_category(take frontier.listed, category),
     unopened: by_category(take frontier.unopened, category),
   }
@@ -29,6 +43,7 @@ pub fn Start.new(
 
 pub fn Start.descend<Node: Owned + Copy, Category: Key + Owned + Copy, E>(
   self,
+  root: ProofOnly<Node>,
   depth_limit: Size,
   children: fn(Node) -> List<Node> fails E,
   facts: fn(Node) -> Facts,
@@ -39,29 +54,97 @@ pub fn Start.descend<Node: Owned + Copy, Category: Key + Owned + Copy, E>(
   claim if succeeds { result.levels.size <= max(0, depth_limit + 1 - @depth) }
   claim if succeeds and result.is_cut_off { @depth + result.levels.size > depth_limit }
 
-  // The listed nodes join every probe, so none can miss what the exact count has already seen.
-  var parents = Generation<Node, Category>.new()
-  parents.merge_groups(@unopened, edit dice)
-  var generation = parents.next(children, category, edit dice)
-  generation.merge_groups(@listed, edit dice)
+  // It's cut off only if the tree goes on below it, and otherwise it has come to a leaf.
+  claim if succeeds and @is_in(root, children) and result.is_cut_off {
+    row_at(root, children, depth_limit + 1).size > 0
+  }
 
+  claim if succeeds and @is_in(root, children) and not result.is_cut_off {
+    result.levels.size > 0
+      and has_leaf(row_at(root, children, @depth + result.levels.size - 1), children)
+  }
+
+  var generation = @first_generation(root, children, category, edit dice)
   var levels = List<Tally>()
-  for _ in @depth..=depth_limit {
-    if generation.members.is_empty() { break }
+  while not generation.members.is_empty() and @depth + levels.size <= depth_limit {
+    decreases depth_limit - levels.size
+    invariant if @is_in(root, children) {
+      generation.is_drawn_from(row_at(root, children, @depth + levels.size))
+    }
+
+    invariant if @is_in(root, children) and generation.members.is_empty() {
+      levels.size > 0 and has_leaf(row_at(root, children, @depth + levels.size - 1), children)
+    }
+
+    spec parents = generation
     levels.push(generation.tally(facts))
     generation = generation.next(children, category, edit dice)
+    proof if @is_in(root, children) {
+      generation.stays_in_tree(parents, row_at(root, children, @depth + levels.size - 1), children)
+    }
+  }
+
+  proof if @is_in(root, children) {
+    generation.needs_nodes(row_at(root, children, @depth + levels.size))
+    if row_at(root, children, depth_limit + 1).size == 0 {
+      ends_at(root, children, depth_limit + 1, @depth + levels.size)
+    }
   }
 
   // A probe that finds only leaves at the limit has lost nothing, so it isn't cut off.
   Descent { levels, is_cut_off: not generation.members.is_empty() }
 }
 
-fn by_category<Node: Owned, Category: Key + Owned + Copy>(
+// The listed nodes join every probe, so none can miss what the exact count has already seen.
+fn Start.first_generation<Node: Owned + Copy, Category: Key + Owned + Copy, E>(
+  self,
+  root: ProofOnly<Node>,
+  children: fn(Node) -> List<Node> fails E,
+  category: fn(Node) -> Category,
+  edit dice: any Dice,
+) -> Generation<Node, Category> fails E {
+  claim if succeeds and @is_in(root, children) {
+    not result.members.is_empty() and result.is_drawn_from(row_at(root, children, @depth))
+  }
+
+  var parents = Generation<Node, Category>.new()
+  parents.merge_groups(@unopened, edit dice)
+  var generation = parents.next(children, category, edit dice)
+  proof if @is_in(root, children) {
+    generation.stays_in_tree(parents, @frontier.unopened, children)
+    @frontier.splits_row(root, children, @depth)
+  }
+
+  generation.merge_groups(@listed, edit dice)
+  prove if @is_in(root, children) {
+    generation.is_drawn_from(@frontier.listed + @frontier.unopened.flat_map(children))
+  }
+
+  generation
+}
+
+spec fn are_groups_of<Node: Owned + Copy, Category: Key + Owned + Copy>(
+  groups: Map<Category, List<Node>>,
+  nodes: [Node],
+) -> Bool {
+  groups.values().sum(group => group.size) == nodes.size and every _, group in groups {
+    every node in group { is_among(node, nodes) }
+  }
+}
+
+fn by_category<Node: Owned + Copy, Category: Key + Owned + Copy>(
   take nodes: List<Node>,
   category: fn(Node) -> Category,
 ) -> Map<Category, List<Node>> {
+  claim are_groups_of(result, old nodes)
+
   var groups = Map<Category, List<Node>>()
-  for node in take nodes {
+  for at, node in take nodes {
+    invariant groups.values().sum(group => group.size) == at
+    invariant every _, group in groups {
+      every member in group { is_among(member, old nodes) }
+    }
+
     key = category(node)
     groups.get_or_insert(key, []).push(node)
   }

@@ -52,6 +52,7 @@ fn start_of(model: Model, budget: Int) -> Start<Int, Color>? {
 
 fn probe(model: Model, start: Start<Int, Color>, limit: Size, edit dice: any Dice) -> Descent {
   start.descend(
+    proof_only(0),
     limit,
     node => model.children(node),
     node => model.facts(node),

@@ -3,6 +3,7 @@
 import big { Integer }
 import ./dice { Dice }
 import ./tally { Facts, Tally }
+import ./truth { child_is_in_next_row, is_among }
 
 // A node that stands for `weight` nodes of its category.
 pub data Representative<Node: Owned + Copy> { node: Node, weight: Integer }
@@ -22,6 +23,10 @@ pub spec fn Generation.weight_of(self, category: Category) -> Int {
   if @members.get(category) is some(member) { member.weight.value() } else { 0 }
 }
 
+pub spec fn Generation.is_drawn_from(self, nodes: [Node]) -> Bool {
+  every _, member in @members { is_among(member.node, nodes) }
+}
+
 // Adds a node's weight to its category. The node takes over as the representative with a chance
 // equal to its share of the new total. So in the end each node that was merged is there in
 // proportion to its weight, which is what keeps the estimates right on average.
@@ -34,6 +39,10 @@ pub fn Generation.merge(
 ) {
   claim @weight() == (old self).weight() + weight.value()
   claim @weight_of(old category) == (old self).weight_of(old category) + weight.value()
+  claim @members.get(old category) is some(kept)
+    and (identical(kept.node, old node)
+      or ((old @members).get(old category) is some(was) and identical(kept.node, was.node)))
+
   claim every other: Category {
     other == old category or identical(@members.get(other), (old @members).get(other))
   }
@@ -49,10 +58,52 @@ pub fn Generation.merge(
 // Merges a random node from each group, which stands for the whole group.
 pub fn Generation.merge_groups(edit self, groups: Map<Category, List<Node>>, edit dice: any Dice) {
   claim @weight() == (old self).weight() + groups.values().sum(nodes => nodes.size)
+  claim @members.is_empty() == ((old @members).is_empty() and groups.is_empty())
+  claim every key, member in @members {
+    (groups.get(key) is some(group) and is_among(member.node, group))
+      or ((old @members).get(key) is some(was) and identical(member.node, was.node))
+  }
 
   for category, nodes in groups {
     node = nodes[dice.pick(nodes.size)]
     @merge(category, node, Integer.from_int(nodes.size), edit dice)
+  }
+}
+
+pub spec fn Generation.is_born_of(
+  self,
+  parents: Generation<Node, Category>,
+  children: fn(Node) -> List<Node>,
+) -> Bool {
+  every _, member in @members {
+    any _, parent in parents.members { is_among(member.node, children(parent.node)) }
+  }
+}
+
+pub proof fn Generation.needs_nodes(self, row: [Node]) {
+  require @is_drawn_from(row)
+
+  claim @members.is_empty() or row.size > 0
+}
+
+pub proof fn Generation.stays_in_tree(
+  self,
+  parents: Generation<Node, Category>,
+  row: [Node],
+  children: fn(Node) -> List<Node>,
+) {
+  require parents.is_drawn_from(row), @is_born_of(parents, children)
+
+  claim @is_drawn_from(row.flat_map(children))
+
+  prove every _, member in @members {
+    every _, parent in parents.members {
+      if is_among(member.node, children(parent.node)) {
+        is_among(member.node, row.flat_map(children))
+      }
+    }
+  } by {
+    child_is_in_next_row(row, children, parent.node, member.node)
   }
 }
 
@@ -68,11 +119,25 @@ pub fn Generation.next<Node: Owned + Copy, Category: Key + Owned + Copy, E>(
       == @members.values().sum(parent => parent.weight.value() * children(parent.node).size)
   }
 
+  claim if succeeds and result.members.is_empty() {
+    every _, parent in @members { children(parent.node).size == 0 }
+  }
+
+  claim if succeeds { result.is_born_of(self, children) }
+
   var next = Generation<Node, Category>.new()
   for _, parent in @members {
+    invariant next.is_born_of(self, children)
+    invariant if next.members.is_empty() {
+      every key, done in @members { _rest.has(key) or children(done.node).size == 0 }
+    }
+
+    spec was_empty = next.members.is_empty()
     spec before = next.weight()
     for at, child in take children(parent.node) {
       invariant next.weight() == before + parent.weight.value() * at
+      invariant next.is_born_of(self, children)
+      invariant next.members.is_empty() == (was_empty and at == 0)
 
       key = category(child)
       next.merge(key, child, parent.weight, edit dice)

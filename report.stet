@@ -3,6 +3,7 @@ import unicode
 import ./amount { Amount }
 import ./spread
 import ./tally { Cost, Measure, Tally }
+import ./truth { has_leaf, row_at }
 
 // `levels[d]` is for depth d, where the root's is 0, and it ends at the deepest depth reached.
 // There are no probes if the tree was counted exactly.
@@ -22,6 +23,19 @@ pub type Source = counted | probed(Size)
 // `tally` is this probe's own estimate of the total, including the depths that were counted, and
 // `depth` is the deepest one that it covers.
 pub data Probe { tally: Tally, depth: Size, is_cut_off: Bool }
+
+pub spec fn Probe.ends_truly<Node: Exact>(
+  self,
+  root: Node,
+  children: fn(Node) -> List<Node>,
+  limit: Int,
+) -> Bool {
+  if @is_cut_off {
+    @depth == limit and row_at(root, children, limit + 1).size > 0
+  } else {
+    @depth <= limit and has_leaf(row_at(root, children, @depth), children)
+  }
+}
 
 // The probe at this position supplies more than half of a measure's total, and `share` says how
 // much, up to 1. Such a total rests on one lucky branch, and another run may be far from it.

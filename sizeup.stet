@@ -86,6 +86,11 @@ pub fn estimate<Node: Owned + Copy, Category: Key + Owned + Copy, E>(
     (result.total is :cut_off(_)) == result.probes.any(probe => probe.is_cut_off)
   }
 
+  // A probe is cut off only at the limit, where the tree goes on. Any other has come to a leaf.
+  claim if succeeds {
+    every probe in result.probes { probe.ends_truly(root, children, options.depth_limit) }
+  }
+
   // An estimate has all of its probes, and nothing from below the depth limit.
   claim if succeeds and result.total is not :exact(_) {
     result.probes.size == options.probes and result.levels.size <= options.depth_limit + 1
@@ -98,18 +103,27 @@ pub fn estimate<Node: Owned + Copy, Category: Key + Owned + Copy, E>(
   frontier = top.frontier.take() else return exact_report(top.levels)
   start = Start(frontier, top.levels.size, category)
 
+  prove start.is_in(root, children)
+
   // The count goes on past the depth limit, in case the whole tree fits. This one didn't.
   var results = Survey(top.levels.first_items(options.depth_limit + 1))
   for _ in 0..options.probes {
-    results.add(
-      start.descend(
-        options.depth_limit,
-        children,
-        node => Facts { is_solution: is_solution(node), cost: cost(node) },
-        category,
-        edit rng,
-      )
+    invariant results.counted.size == min(top.levels.size, options.depth_limit + 1)
+    invariant every probe in results.probes {
+      probe.ends_truly(root, children, options.depth_limit)
+    }
+
+    descent = start.descend(
+      proof_only(root),
+      options.depth_limit,
+      children,
+      node => Facts { is_solution: is_solution(node), cost: cost(node) },
+      category,
+      edit rng,
     )
+
+    results.add(descent)
+    prove results.probes[results.probes.size - 1].ends_truly(root, children, options.depth_limit)
   }
 
   results.report()

@@ -5,10 +5,10 @@ import ./spread { find_dominant }
 import ./tally { Measure, Tally, added, total_of }
 
 pub type Survey {
-  counted: List<Tally>,
+  pub readonly counted: List<Tally>,
   counted_total: Tally,
   probed: List<LevelSum> = [],
-  probes: List<Probe> = [],
+  pub readonly probes: List<Probe> = [],
 }
 
 // The sum of the probes' estimates for one depth, and how many of them reached it.
@@ -16,6 +16,8 @@ data LevelSum { sum: Tally, reached: Size }
 
 pub fn Survey.new(counted: [Tally]) -> Survey {
   require not counted.is_empty()
+
+  claim identical(result.counted, counted) and result.probes.is_empty() and result.probed.is_empty()
 
   Survey { counted, counted_total: total_of(counted) }
 }
@@ -25,6 +27,7 @@ pub fn Survey.add(edit self, descent: Descent) {
     and @probed.size == max(old @probed.size, descent.levels.size)
   claim @probes.size == old @probes.size + 1 and identical(@probes[..old @probes.size], old @probes)
   claim @probes[old @probes.size].is_cut_off == descent.is_cut_off
+  claim @probes[old @probes.size].depth == @counted.size + descent.levels.size - 1
 
   @probed.grow_to(descent.levels.size, LevelSum { sum: Tally.zero(), reached: 0 })
   for step, tally in descent.levels {

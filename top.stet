@@ -14,6 +14,26 @@ pub data Top<Node: Owned> { levels: List<Tally>, frontier: Frontier<Node>? }
 // of the `listed` nodes and the children of the `unopened` ones.
 pub data Frontier<Node: Owned> { listed: List<Node>, unopened: List<Node> }
 
+// The counting stopped partway through listing this depth of the tree.
+pub spec fn Frontier.is_at(self, root: Node, children: fn(Node) -> List<Node>, depth: Int) -> Bool {
+  last = row_at(root, children, depth - 1)
+  opened = last.size - @unopened.size
+  depth >= 1
+    and opened >= 0
+    and identical(@unopened, last[opened..])
+    and identical(@listed, last[..opened].flat_map(children))
+    and @listed.size > 0
+}
+
+pub proof fn Frontier.splits_row(self, root: Node, children: fn(Node) -> List<Node>, depth: Int) {
+  require @is_at(root, children, depth)
+
+  claim identical(row_at(root, children, depth), @listed + @unopened.flat_map(children))
+
+  last = row_at(root, children, depth - 1)
+  flat_map_join(last[..last.size - @unopened.size], @unopened, children)
+}
+
 pub fn count_top<Node: Owned + Copy, E>(
   root: Node,
   budget: Budget,
@@ -43,12 +63,8 @@ pub fn count_top<Node: Owned + Copy, E>(
   claim if succeeds { (result.frontier is none) == fits(root, children, budget) }
   claim if succeeds {
     depth = result.levels.size
-    last = row_at(root, children, depth - 1)
     if result.frontier is some(frontier) {
-      opened = last.size - frontier.unopened.size
-      opened >= 0
-        and identical(frontier.unopened, last[opened..])
-        and identical(frontier.listed, last[..opened].flat_map(children))
+      frontier.is_at(root, children, depth)
         and nodes_above(root, children, depth).size + frontier.listed.size > budget
     } else {
       row_at(root, children, depth).size == 0

@@ -26,6 +26,15 @@ pub spec fn fits<Node: Exact>(root: Node, children: fn(Node) -> List<Node>, budg
   every depth: Int { nodes_above(root, children, depth).size <= budget }
 }
 
+pub spec fn has_leaf<Node: Exact>(nodes: [Node], children: fn(Node) -> List<Node>) -> Bool {
+  any node in nodes { children(node).size == 0 }
+}
+
+// A node needn't have `==`, so this stands in for `has`.
+pub spec fn is_among<Node: Exact>(node: Node, nodes: [Node]) -> Bool {
+  any other in nodes { identical(other, node) }
+}
+
 pub spec fn true_amount<Node: Exact>(
   nodes: [Node],
   measure: Measure,
@@ -67,6 +76,20 @@ pub proof fn true_levels_add_up<Node: Exact>(
   if levels.size > 0 {
     true_levels_add_up(levels[..levels.size - 1], root, children, facts, measure)
   }
+}
+
+pub proof fn child_is_in_next_row<Node: Exact>(
+  row: [Node],
+  children: fn(Node) -> List<Node>,
+  parent: Node,
+  child: Node,
+) {
+  require is_among(parent, row), is_among(child, children(parent))
+
+  claim is_among(child, row.flat_map(children))
+
+  rest = row[..row.size - 1]
+  if is_among(parent, rest) { child_is_in_next_row(rest, children, parent, child) }
 }
 
 // There's nothing below an empty depth.
