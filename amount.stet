@@ -9,6 +9,8 @@ pub spec fn Amount.is_mean(self, sum: Int, count: Int) -> Bool {
   @sum.value() == sum and @count == count
 }
 
+pub spec fn Amount.numerator(self) -> Int { @sum.value() }
+
 pub spec fn Amount.is_exactly(self, n: Int) -> Bool { @is_mean(n, 1) }
 
 internal fn Amount.mean(take sum: Integer, count: Int) -> Amount {

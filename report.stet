@@ -48,6 +48,38 @@ pub fn Report.total_reached(self) -> Figures {
   }
 }
 
+// The sum of the probes' own totals.
+pub spec fn Report.probed_sum(self, measure: Measure) -> Int {
+  @probes.sum(probe => probe.tally.get(measure).value())
+}
+
+// Leaving out the levels that were counted, this probe supplies more than half of the total.
+pub spec fn Report.is_dominated_by(self, probe: Probe, measure: Measure) -> Bool {
+  2 * (probe.tally.get(measure).value() - counted_sum(@levels, measure)) > @probed_sum(measure)
+}
+
+pub spec fn counted_sum(levels: [Level], measure: Measure) -> Int {
+  levels.sum(level => if level.source is :counted {
+    level.figures.get(measure).numerator()
+  } else {
+    0
+  })
+}
+
+// Each measure that a probe dominates has a warning, and each warning names such a probe.
+pub spec fn Report.warns_truly(self) -> Bool {
+  (every measure: Measure {
+    every probe in @probes {
+      if @is_dominated_by(probe, measure) {
+        any warning in @warnings { warning.measure == measure }
+      }
+    }
+  })
+    and every warning in @warnings {
+      warning.probe < @probes.size and @is_dominated_by(@probes[warning.probe], warning.measure)
+    }
+}
+
 pub fn Report.cut_off_count(self) -> Size { @probes.count(probe => probe.is_cut_off) }
 
 // Returns the standard error of a measure's total, as a fraction of it, and 0 for an exact count.

@@ -96,6 +96,15 @@ pub fn estimate<Node: Owned + Copy, Category: Key + Owned + Copy, E>(
     result.probes.size == options.probes and result.levels.size <= options.depth_limit + 1
   }
 
+  // Its total is the plain mean of its probes' totals, and it warns of any probe that dominates.
+  claim if succeeds and result.total is not :exact(_) {
+    every measure: Measure {
+      result.total_reached().get(measure).is_mean(result.probed_sum(measure), options.probes)
+    }
+  }
+
+  claim if succeeds { result.warns_truly() }
+
   var top = count_top(root, options.exact_budget, children, node => {
     Facts { is_solution: is_solution(node), cost: cost(node) }
   })

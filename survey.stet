@@ -1,6 +1,6 @@
 // Adds up the counted depths and the probes into a report.
 import ./descent { Descent }
-import ./report { Figures, Level, Probe, Report, Warning }
+import ./report { Figures, Level, Probe, Report, Warning, counted_sum }
 import ./spread { find_dominant }
 import ./tally { Measure, Tally, added, total_of }
 
@@ -10,6 +10,9 @@ pub type Survey {
   probed: List<LevelSum> = [],
   pub readonly probes: List<Probe> = [],
 }
+  claim every measure: Measure {
+    @counted_total.get(measure).value() == added(@counted, measure)
+  }
 
 // The sum of the probes' estimates for one depth, and how many of them reached it.
 data LevelSum { sum: Tally, reached: Size }
@@ -28,6 +31,10 @@ pub fn Survey.add(edit self, descent: Descent) {
   claim @probes.size == old @probes.size + 1 and identical(@probes[..old @probes.size], old @probes)
   claim @probes[old @probes.size].is_cut_off == descent.is_cut_off
   claim @probes[old @probes.size].depth == @counted.size + descent.levels.size - 1
+  claim every measure: Measure {
+    @probes[old @probes.size].tally.get(measure).value()
+      == added(@counted, measure) + added(descent.levels, measure)
+  }
 
   @probed.grow_to(descent.levels.size, LevelSum { sum: Tally.zero(), reached: 0 })
   for step, tally in descent.levels {
@@ -51,6 +58,17 @@ pub fn Survey.report(self) -> Report {
   claim every level in result.levels[@counted.size..] { level.source is :probed(_) }
   claim result.total is not :exact(_)
   claim (result.total is :cut_off(_)) == @probes.any(probe => probe.is_cut_off)
+  claim every measure: Measure {
+    result.total_reached().get(measure).is_mean(result.probed_sum(measure), @probes.size)
+  }
+
+  claim result.warns_truly() by {
+    prove every measure: Measure {
+      counted_sum(result.levels, measure) == added(@counted, measure)
+    } by {
+      counts_add_up(result.levels, @counted, measure)
+    }
+  }
 
   // A probe that ended above a depth estimates 0 for it, so each mean is over all of the probes.
   probed = @probed.map(level => {
@@ -67,7 +85,19 @@ pub fn Survey.report(self) -> Report {
   }
 }
 
+spec fn Survey.is_dominated_by(self, probe: Probe, measure: Measure) -> Bool {
+  2 * (probe.tally.get(measure).value() - added(@counted, measure))
+    > @probes.sum(other => other.tally.get(measure).value())
+}
+
 fn Survey.warning(self, measure: Measure) -> Warning? {
+  claim (result is not none) == @probes.any(probe => @is_dominated_by(probe, measure))
+  claim if result is some(warning) {
+    warning.measure == measure
+      and warning.probe < @probes.size
+      and @is_dominated_by(@probes[warning.probe], measure)
+  }
+
   values = @probes.map(probe => probe.tally.get(measure))
   dominant = try find_dominant(values, @counted_total.get(measure))
   Warning { measure, probe: dominant.probe, share: dominant.share }
@@ -94,6 +124,17 @@ pub spec fn starts_with_counts(levels: [Level], counted: [Tally]) -> Bool {
     levels[depth].source is :counted and every measure: Measure {
       levels[depth].figures.get(measure).is_exactly(tally.get(measure).value())
     }
+  }
+}
+
+proof fn counts_add_up(levels: [Level], counted: [Tally], measure: Measure) {
+  require starts_with_counts(levels, counted)
+  require every level in levels[counted.size..] { level.source is :probed(_) }
+
+  claim counted_sum(levels, measure) == added(counted, measure)
+
+  if levels.size > 0 {
+    counts_add_up(levels[..levels.size - 1], counted[..min(counted.size, levels.size - 1)], measure)
   }
 }
 
