@@ -1,7 +1,7 @@
 // Sends one probe from where the exact count stopped to the bottom of the tree, or the depth limit.
 import ./dice { Dice }
 import ./generation { Generation }
-import ./tally { Facts, Tally }
+import ./tally { Facts, Tally, added }
 import ./top { Frontier }
 import ./truth { ends_at, has_leaf, is_among, row_at }
 
@@ -11,7 +11,7 @@ pub type Start<Node: Owned + Copy, Category: Key + Owned + Copy> {
   depth: Size,
   listed: Map<Category, List<Node>>,
   unopened: Map<Category, List<Node>>,
-  frontier: ProofOnly<Frontier<Node>>,
+  pub readonly frontier: ProofOnly<Frontier<Node>>,
 }
 
 // Probes from here carry on where the exact count of this tree stopped.
@@ -64,6 +64,11 @@ pub fn Start.descend<Node: Owned + Copy, Category: Key + Owned + Copy, E>(
       and has_leaf(row_at(root, children, @depth + result.levels.size - 1), children)
   }
 
+  // It includes all of the nodes that the exact count listed.
+  claim if succeeds and @is_in(root, children) and @depth <= depth_limit {
+    added(result.levels, :nodes) >= @frontier.listed.size
+  }
+
   var generation = @first_generation(root, children, category, edit dice)
   var levels = List<Tally>()
   while not generation.members.is_empty() and @depth + levels.size <= depth_limit {
@@ -74,6 +79,11 @@ pub fn Start.descend<Node: Owned + Copy, Category: Key + Owned + Copy, E>(
 
     invariant if @is_in(root, children) and generation.members.is_empty() {
       levels.size > 0 and has_leaf(row_at(root, children, @depth + levels.size - 1), children)
+    }
+
+    invariant if @is_in(root, children) {
+      @frontier.listed.size
+        <= if levels.is_empty() { generation.weight() } else { added(levels, :nodes) }
     }
 
     spec parents = generation
@@ -106,6 +116,8 @@ fn Start.first_generation<Node: Owned + Copy, Category: Key + Owned + Copy, E>(
   claim if succeeds and @is_in(root, children) {
     not result.members.is_empty() and result.is_drawn_from(row_at(root, children, @depth))
   }
+
+  claim if succeeds and @is_in(root, children) { result.weight() >= @frontier.listed.size }
 
   var parents = Generation<Node, Category>.new()
   parents.merge_groups(@unopened, edit dice)

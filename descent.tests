@@ -117,19 +117,19 @@ test "an estimate is the mean of those probes" (sprouts: [Sprout], seed: u8, lim
 
   found = model.estimate(options, seed)
   for at, path in paths {
-    expect columns(found.probes[at].tally) == added(path)
+    expect columns(found.probes[at].tally) == column_sums(path)
     expect found.probes[at].depth == path.size - 1
     expect found.probes[at].is_cut_off == descents[at].is_cut_off
   }
 
-  expect times_four(found.total_reached()) == added(paths.flat_map(path => path))
+  expect times_four(found.total_reached()) == column_sums(paths.flat_map(path => path))
   expect found.levels.size == paths.map(path => path.size).max()
   for depth, level in found.levels {
-    expect times_four(level.figures) == added(paths.filter_map(path => path.get(depth)))
+    expect times_four(level.figures) == column_sums(paths.filter_map(path => path.get(depth)))
   }
 }
 
-fn added(tallies: [Tally]) -> [Int; 3] {
+fn column_sums(tallies: [Tally]) -> [Int; 3] {
   arrays.map([0, 1, 2], i => tallies.sum(tally => columns(tally)[i]))
 }
 

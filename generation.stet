@@ -7,6 +7,7 @@ import ./truth { child_is_in_next_row, is_among }
 
 // A node that stands for `weight` nodes of its category.
 pub data Representative<Node: Owned + Copy> { node: Node, weight: Integer }
+  where not weight.negative
 
 pub type Generation<Node: Owned + Copy, Category: Key + Owned + Copy> {
   pub readonly members: Map<Category, Representative<Node>>,
@@ -16,6 +17,8 @@ pub fn Generation.new() -> Generation<Node, Category> { Generation { members: Ma
 
 // How many nodes the generation stands for.
 pub spec fn Generation.weight(self) -> Int {
+  claim result >= 0
+
   @members.values().sum(member => member.weight.value())
 }
 

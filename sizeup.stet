@@ -13,7 +13,7 @@ import ./report
 import ./survey { Survey, exact_report }
 import ./tally { Facts }
 import ./top { count_top }
-import ./truth { fits, nodes_above, row_at }
+import ./truth { covers_seen, fits, nodes_above, row_at }
 
 pub type Amount = amount.Amount
 pub type Cost = tally.Cost
@@ -105,6 +105,19 @@ pub fn estimate<Node: Owned + Copy, Category: Key + Owned + Copy, E>(
 
   claim if succeeds { result.warns_truly() }
 
+  // No probe gives fewer nodes than the exact count saw.
+  claim if succeeds {
+    every probe in result.probes {
+      covers_seen(
+        probe.tally.nodes.value(),
+        root,
+        children,
+        options.exact_budget,
+        options.depth_limit,
+      )
+    }
+  }
+
   var top = count_top(root, options.exact_budget, children, node => {
     Facts { is_solution: is_solution(node), cost: cost(node) }
   })
@@ -122,6 +135,16 @@ pub fn estimate<Node: Owned + Copy, Category: Key + Owned + Copy, E>(
       probe.ends_truly(root, children, options.depth_limit)
     }
 
+    invariant every probe in results.probes {
+      covers_seen(
+        probe.tally.nodes.value(),
+        root,
+        children,
+        options.exact_budget,
+        options.depth_limit,
+      )
+    }
+
     descent = start.descend(
       proof_only(root),
       options.depth_limit,
@@ -133,6 +156,14 @@ pub fn estimate<Node: Owned + Copy, Category: Key + Owned + Copy, E>(
 
     results.add(descent)
     prove results.probes[results.probes.size - 1].ends_truly(root, children, options.depth_limit)
+    proof start.frontier.bounds_seen(
+      root,
+      children,
+      top.levels.size,
+      options.exact_budget,
+      options.depth_limit,
+      results.probes[results.probes.size - 1].tally.nodes.value(),
+    )
   }
 
   results.report()

@@ -26,6 +26,38 @@ pub spec fn fits<Node: Exact>(root: Node, children: fn(Node) -> List<Node>, budg
   every depth: Int { nodes_above(root, children, depth).size <= budget }
 }
 
+// How many nodes a breadth-first search has seen, once it has listed the children of the first
+// `opened` nodes at this depth.
+pub spec fn seen_after<Node: Exact>(
+  root: Node,
+  children: fn(Node) -> List<Node>,
+  depth: Int,
+  opened: Int,
+) -> Int {
+  require 0 <= opened <= row_at(root, children, depth).size
+
+  nodes_above(root, children, depth + 1).size
+    + row_at(root, children, depth)[..opened].flat_map(children).size
+}
+
+// The exact count opens one more node whenever it's still within its budget. This is at least as
+// many nodes as it sees that way, down to the limit.
+pub spec fn covers_seen<Node: Exact>(
+  nodes: Int,
+  root: Node,
+  children: fn(Node) -> List<Node>,
+  budget: Int,
+  limit: Int,
+) -> Bool {
+  nodes >= 1 and every depth in 0..limit {
+    every at in 0..row_at(root, children, depth).size {
+      if seen_after(root, children, depth, at) <= budget {
+        nodes >= seen_after(root, children, depth, at + 1)
+      }
+    }
+  }
+}
+
 pub spec fn has_leaf<Node: Exact>(nodes: [Node], children: fn(Node) -> List<Node>) -> Bool {
   any node in nodes { children(node).size == 0 }
 }
@@ -90,6 +122,34 @@ pub proof fn child_is_in_next_row<Node: Exact>(
 
   rest = row[..row.size - 1]
   if is_among(parent, rest) { child_is_in_next_row(rest, children, parent, child) }
+}
+
+pub proof fn deeper_has_more<Node: Exact>(
+  root: Node,
+  children: fn(Node) -> List<Node>,
+  a: Int,
+  b: Int,
+) {
+  require a <= b
+
+  claim nodes_above(root, children, a).size <= nodes_above(root, children, b).size
+}
+
+pub proof fn opening_more_sees_more<Node: Exact>(
+  root: Node,
+  children: fn(Node) -> List<Node>,
+  depth: Int,
+  a: Int,
+  b: Int,
+) {
+  require depth >= 0, 0 <= a <= b <= row_at(root, children, depth).size
+
+  claim seen_after(root, children, depth, a) <= seen_after(root, children, depth, b)
+  claim seen_after(root, children, depth, b) <= nodes_above(root, children, depth + 2).size
+
+  row = row_at(root, children, depth)
+  flat_map_join(row[..a], row[a..b], children)
+  flat_map_join(row[..b], row[b..], children)
 }
 
 // There's nothing below an empty depth.
