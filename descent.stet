@@ -1,9 +1,12 @@
 // Sends one probe from where the exact count stopped to the bottom of the tree, or the depth limit.
 import ./dice { Dice }
 import ./generation { Generation }
-import ./tally { Facts, Tally, added }
+import ./tally { Facts, Measure, Tally, added }
 import ./top { Frontier }
-import ./truth { ends_at, has_leaf, is_among, row_at }
+import ./truth {
+  branches_uniformly, ends_at, has_leaf, is_among, is_same_for_all, is_uniform, nodes_above, row_at,
+  share_of, true_amount,
+}
 
 // A frontier that's sorted by category once, so that a probe can sample it without reading it all.
 // `depth` is that of the listed nodes.
@@ -69,6 +72,20 @@ pub fn Start.descend<Node: Owned + Copy, Category: Key + Owned + Copy, E>(
     added(result.levels, :nodes) >= @frontier.listed.size
   }
 
+  // With uniform branching, it gives the truth for any measure that's uniform too.
+  claim if succeeds
+      and @is_in(root, children)
+      and @depth <= depth_limit
+      and branches_uniformly(root, children, depth_limit) {
+    every measure: Measure {
+      if is_uniform(root, children, depth_limit, node => share_of(facts(node), measure)) {
+        true_amount(nodes_above(root, children, @depth), measure, facts)
+            + added(result.levels, measure)
+          == true_amount(nodes_above(root, children, depth_limit + 1), measure, facts)
+      }
+    }
+  }
+
   var generation = @first_generation(root, children, category, edit dice)
   var levels = List<Tally>()
   while not generation.members.is_empty() and @depth + levels.size <= depth_limit {
@@ -86,6 +103,34 @@ pub fn Start.descend<Node: Owned + Copy, Category: Key + Owned + Copy, E>(
         <= if levels.is_empty() { generation.weight() } else { added(levels, :nodes) }
     }
 
+    invariant if @is_in(root, children)
+        and branches_uniformly(root, children, depth_limit)
+        and @depth + levels.size <= depth_limit {
+      generation.weight() == row_at(root, children, @depth + levels.size).size
+    }
+
+    invariant if @is_in(root, children) and branches_uniformly(root, children, depth_limit) {
+      every measure: Measure {
+        if is_uniform(root, children, depth_limit, node => share_of(facts(node), measure)) {
+          true_amount(nodes_above(root, children, @depth), measure, facts) + added(levels, measure)
+            == true_amount(nodes_above(root, children, @depth + levels.size), measure, facts)
+        }
+      }
+    }
+
+    proof if @is_in(root, children) and branches_uniformly(root, children, depth_limit) {
+      row = row_at(root, children, @depth + levels.size)
+      if @depth + levels.size < depth_limit { generation.has_true_families(row, children) }
+      prove every measure: Measure {
+        if is_uniform(root, children, depth_limit, node => share_of(facts(node), measure)) {
+          generation.weighted_sum(node => share_of(facts(node), measure))
+            == true_amount(row, measure, facts)
+        }
+      } by {
+        generation.has_true_amount(row, measure, facts)
+      }
+    }
+
     spec parents = generation
     levels.push(generation.tally(facts))
     generation = generation.next(children, category, edit dice)
@@ -96,6 +141,10 @@ pub fn Start.descend<Node: Owned + Copy, Category: Key + Owned + Copy, E>(
 
   proof if @is_in(root, children) {
     generation.needs_nodes(row_at(root, children, @depth + levels.size))
+    if row_at(root, children, @depth + levels.size).size == 0 {
+      ends_at(root, children, @depth + levels.size, depth_limit + 1)
+    }
+
     if row_at(root, children, depth_limit + 1).size == 0 {
       ends_at(root, children, depth_limit + 1, @depth + levels.size)
     }
@@ -119,12 +168,21 @@ fn Start.first_generation<Node: Owned + Copy, Category: Key + Owned + Copy, E>(
 
   claim if succeeds and @is_in(root, children) { result.weight() >= @frontier.listed.size }
 
+  claim if succeeds
+      and @is_in(root, children)
+      and is_same_for_all(row_at(root, children, @depth - 1), node => children(node).size) {
+    result.weight() == row_at(root, children, @depth).size
+  }
+
   var parents = Generation<Node, Category>.new()
   parents.merge_groups(@unopened, edit dice)
   var generation = parents.next(children, category, edit dice)
   proof if @is_in(root, children) {
     generation.stays_in_tree(parents, @frontier.unopened, children)
     @frontier.splits_row(root, children, @depth)
+    if is_same_for_all(row_at(root, children, @depth - 1), node => children(node).size) {
+      parents.has_true_families(@frontier.unopened, children)
+    }
   }
 
   generation.merge_groups(@listed, edit dice)

@@ -2,8 +2,11 @@
 // "Heuristic Sampling" (1992). With a single category, it's Knuth's random walk (1975).
 import big { Integer }
 import ./dice { Dice }
-import ./tally { Facts, Tally }
-import ./truth { child_is_in_next_row, is_among }
+import ./tally { Facts, Measure, Tally }
+import ./truth {
+  child_is_in_next_row, families_add_up, is_among, is_same_for_all, share_of, shares_add_up,
+  true_amount,
+}
 
 // A node that stands for `weight` nodes of its category.
 pub data Representative<Node: Owned + Copy> { node: Node, weight: Integer }
@@ -20,6 +23,10 @@ pub spec fn Generation.weight(self) -> Int {
   claim result >= 0
 
   @members.values().sum(member => member.weight.value())
+}
+
+pub spec fn Generation.weighted_sum(self, f: fn(Node) -> Int) -> Int {
+  @members.values().sum(member => member.weight.value() * f(member.node))
 }
 
 pub spec fn Generation.weight_of(self, category: Category) -> Int {
@@ -89,6 +96,52 @@ pub proof fn Generation.needs_nodes(self, row: [Node]) {
   claim @members.is_empty() or row.size > 0
 }
 
+// Where the nodes are alike, it doesn't matter which of them were kept.
+pub proof fn Generation.stands_in_for(self, row: [Node], f: fn(Node) -> Int) {
+  require @is_drawn_from(row), @weight() == row.size, is_same_for_all(row, f)
+
+  claim @weighted_sum(f) == row.sum(f)
+
+  if row.size > 0 {
+    prove every member in @members.values() { f(member.node) == f(row[0]) }
+    sum_scaled(
+      @members.values(),
+      f(row[0]),
+      member => member.weight.value(),
+      member => member.weight.value() * f(member.node),
+    )
+    sum_bounds(row, f, f(row[0]), f(row[0]))
+  } else {
+    @needs_nodes(row)
+  }
+}
+
+pub proof fn Generation.has_true_families(self, row: [Node], children: fn(Node) -> List<Node>) {
+  require @is_drawn_from(row), @weight() == row.size
+  require is_same_for_all(row, node => children(node).size)
+
+  claim @members.values().sum(parent => parent.weight.value() * children(parent.node).size)
+    == row.flat_map(children).size
+
+  @stands_in_for(row, node => children(node).size)
+  families_add_up(row, children)
+}
+
+pub proof fn Generation.has_true_amount(
+  self,
+  row: [Node],
+  measure: Measure,
+  facts: fn(Node) -> Facts,
+) {
+  require @is_drawn_from(row), @weight() == row.size
+  require is_same_for_all(row, node => share_of(facts(node), measure))
+
+  claim @weighted_sum(node => share_of(facts(node), measure)) == true_amount(row, measure, facts)
+
+  @stands_in_for(row, node => share_of(facts(node), measure))
+  shares_add_up(row, measure, facts)
+}
+
 pub proof fn Generation.stays_in_tree(
   self,
   parents: Generation<Node, Category>,
@@ -152,6 +205,8 @@ pub fn Generation.next<Node: Owned + Copy, Category: Key + Owned + Copy, E>(
 
 pub fn Generation.tally(self, facts: fn(Node) -> Facts) -> Tally {
   claim result.nodes.value() == @weight()
+  claim result.solutions.value() == @weighted_sum(node => share_of(facts(node), :solutions))
+  claim result.cost.value() == @weighted_sum(node => share_of(facts(node), :cost))
 
   var tally = Tally.zero()
   for _, member in @members { tally.count(facts(member.node), member.weight) }

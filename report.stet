@@ -3,7 +3,7 @@ import unicode
 import ./amount { Amount }
 import ./spread
 import ./tally { Cost, Measure, Tally }
-import ./truth { has_leaf, row_at }
+import ./truth { has_leaf, is_uniform, nodes_above, row_at }
 
 // `levels[d]` is for depth d, where the root's is 0, and it ends at the deepest depth reached.
 // There are no probes if the tree was counted exactly.
@@ -35,6 +35,23 @@ pub spec fn Probe.ends_truly<Node: Exact>(
   } else {
     @depth <= limit and has_leaf(row_at(root, children, @depth), children)
   }
+}
+
+// It has the true number of nodes down to the limit. It has their true solutions and cost too, if
+// those are the same for all of the nodes at each depth.
+pub spec fn Probe.is_true<Node: Exact>(
+  self,
+  root: Node,
+  children: fn(Node) -> List<Node>,
+  is_solution: fn(Node) -> Bool,
+  cost: fn(Node) -> Cost,
+  limit: Int,
+) -> Bool {
+  covered = nodes_above(root, children, limit + 1)
+  @tally.nodes.value() == covered.size
+    and (not is_uniform(root, children, limit, is_solution)
+      or @tally.solutions.value() == covered.count(is_solution))
+    and (not is_uniform(root, children, limit, cost) or @tally.cost.value() == covered.sum(cost))
 }
 
 // The probe at this position supplies more than half of a measure's total, and `share` says how

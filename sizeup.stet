@@ -13,7 +13,7 @@ import ./report
 import ./survey { Survey, exact_report }
 import ./tally { Facts }
 import ./top { count_top }
-import ./truth { covers_seen, fits, nodes_above, row_at }
+import ./truth { branches_uniformly, covers_seen, fits, nodes_above, row_at }
 
 pub type Amount = amount.Amount
 pub type Cost = tally.Cost
@@ -81,6 +81,13 @@ pub fn estimate<Node: Owned + Copy, Category: Key + Owned + Copy, E>(
     }
   }
 
+  // With uniform branching, every probe is right.
+  claim if succeeds and branches_uniformly(root, children, options.depth_limit) {
+    every probe in result.probes {
+      probe.is_true(root, children, is_solution, cost, options.depth_limit)
+    }
+  }
+
   // One probe that was cut off is enough to change the label.
   claim if succeeds {
     (result.total is :cut_off(_)) == result.probes.any(probe => probe.is_cut_off)
@@ -145,6 +152,12 @@ pub fn estimate<Node: Owned + Copy, Category: Key + Owned + Copy, E>(
       )
     }
 
+    invariant if branches_uniformly(root, children, options.depth_limit) {
+      every probe in results.probes {
+        probe.is_true(root, children, is_solution, cost, options.depth_limit)
+      }
+    }
+
     descent = start.descend(
       proof_only(root),
       options.depth_limit,
@@ -156,6 +169,12 @@ pub fn estimate<Node: Owned + Copy, Category: Key + Owned + Copy, E>(
 
     results.add(descent)
     prove results.probes[results.probes.size - 1].ends_truly(root, children, options.depth_limit)
+    prove if branches_uniformly(root, children, options.depth_limit) {
+      results.probes[results.probes.size - 1].is_true(
+        root, children, is_solution, cost, options.depth_limit,
+      )
+    }
+
     proof start.frontier.bounds_seen(
       root,
       children,

@@ -2,8 +2,8 @@
 import big { Integer }
 import ./tally { Facts, Measure, Tally, added }
 import ./truth {
-  are_true, covers_seen, deeper_has_more, opening_more_sees_more, seen_after, ends_at, fits,
-  nodes_above, row_at, true_amount, true_levels_add_up,
+  are_true, covers_seen, deeper_has_more, ends_at, fits, nodes_above, opening_more_sees_more,
+  row_at, seen_after, true_amount, true_levels_add_up,
 }
 
 // How many nodes may be counted exactly. The root always is.

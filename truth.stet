@@ -79,6 +79,38 @@ pub spec fn true_amount<Node: Exact>(
   }
 }
 
+// What one node adds to a measure.
+pub spec fn share_of(facts: Facts, measure: Measure) -> Int {
+  match measure {
+    :nodes => 1
+    :solutions => if facts.is_solution { 1 } else { 0 }
+    :cost => facts.cost
+  }
+}
+
+pub spec fn is_same_for_all<Node: Exact, T: Exact>(nodes: [Node], f: fn(Node) -> T) -> Bool {
+  every node in nodes { identical(f(node), f(nodes[0])) }
+}
+
+// At each depth down to the limit, `f` gives all of the nodes there the same answer.
+pub spec fn is_uniform<Node: Exact, T: Exact>(
+  root: Node,
+  children: fn(Node) -> List<Node>,
+  limit: Int,
+  f: fn(Node) -> T,
+) -> Bool {
+  every depth in 0..=limit { is_same_for_all(row_at(root, children, depth), f) }
+}
+
+// The children of the nodes at the limit aren't estimated, so those may differ.
+pub spec fn branches_uniformly<Node: Exact>(
+  root: Node,
+  children: fn(Node) -> List<Node>,
+  limit: Int,
+) -> Bool {
+  is_uniform(root, children, limit - 1, node => children(node).size)
+}
+
 // These are the true tallies of the tree's first depths.
 pub spec fn are_true<Node: Exact>(
   levels: [Tally],
@@ -108,6 +140,14 @@ pub proof fn true_levels_add_up<Node: Exact>(
   if levels.size > 0 {
     true_levels_add_up(levels[..levels.size - 1], root, children, facts, measure)
   }
+}
+
+pub proof fn shares_add_up<Node: Exact>(nodes: [Node], measure: Measure, facts: fn(Node) -> Facts) {
+  claim nodes.sum(node => share_of(facts(node), measure)) == true_amount(nodes, measure, facts)
+}
+
+pub proof fn families_add_up<Node: Exact>(nodes: [Node], children: fn(Node) -> List<Node>) {
+  claim nodes.sum(node => children(node).size) == nodes.flat_map(children).size
 }
 
 pub proof fn child_is_in_next_row<Node: Exact>(
