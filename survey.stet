@@ -4,6 +4,8 @@ import ./report { Figures, Level, Probe, Report, Warning, counted_sum }
 import ./spread { find_dominant }
 import ./tally { Measure, Tally, added, total_of }
 
+part proofs/survey
+
 pub type Survey {
   pub readonly counted: List<Tally>,
   counted_total: Tally,
@@ -124,17 +126,6 @@ pub spec fn starts_with_counts(levels: [Level], counted: [Tally]) -> Bool {
     levels[depth].source is :counted and every measure: Measure {
       levels[depth].figures.get(measure).is_exactly(tally.get(measure).value())
     }
-  }
-}
-
-proof fn counts_add_up(levels: [Level], counted: [Tally], measure: Measure) {
-  require starts_with_counts(levels, counted)
-  require every level in levels[counted.size..] { level.source is :probed(_) }
-
-  claim counted_sum(levels, measure) == added(counted, measure)
-
-  if levels.size > 0 {
-    counts_add_up(levels[..levels.size - 1], counted[..min(counted.size, levels.size - 1)], measure)
   }
 }
 

@@ -6,6 +6,8 @@ import ./truth {
   row_at, seen_after, true_amount, true_levels_add_up,
 }
 
+part proofs/top
+
 // How many nodes may be counted exactly. The root always is.
 pub type Budget = Int where it >= 1
 
@@ -26,58 +28,6 @@ pub spec fn Frontier.is_at(self, root: Node, children: fn(Node) -> List<Node>, d
     and identical(@unopened, last[opened..])
     and identical(@listed, last[..opened].flat_map(children))
     and @listed.size > 0
-}
-
-pub proof fn Frontier.splits_row(self, root: Node, children: fn(Node) -> List<Node>, depth: Int) {
-  require @is_at(root, children, depth)
-
-  claim identical(row_at(root, children, depth), @listed + @unopened.flat_map(children))
-
-  last = row_at(root, children, depth - 1)
-  flat_map_join(last[..last.size - @unopened.size], @unopened, children)
-}
-
-// The counted depths and the listed nodes are all that the count saw.
-pub proof fn Frontier.bounds_seen(
-  self,
-  root: Node,
-  children: fn(Node) -> List<Node>,
-  stop: Int,
-  budget: Int,
-  limit: Int,
-  nodes: Int,
-) {
-  require @is_at(root, children, stop), limit >= 0
-  require nodes_above(root, children, stop).size + @listed.size > budget
-  require if stop <= limit {
-    nodes >= nodes_above(root, children, stop).size + @listed.size
-  } else {
-    nodes >= nodes_above(root, children, limit + 1).size
-  }
-
-  claim covers_seen(nodes, root, children, budget, limit)
-
-  opened = row_at(root, children, stop - 1).size - @unopened.size
-  deeper_has_more(root, children, 1, min(stop, limit + 1))
-  prove every depth in 0..limit {
-    every at in 0..row_at(root, children, depth).size {
-      if seen_after(root, children, depth, at) <= budget {
-        nodes >= seen_after(root, children, depth, at + 1)
-      }
-    }
-  } by {
-    if depth + 1 < stop {
-      opening_more_sees_more(root, children, depth, at, at + 1)
-      deeper_has_more(root, children, depth + 2, min(stop, limit + 1))
-    } else if depth + 1 > stop {
-      @splits_row(root, children, stop)
-      deeper_has_more(root, children, stop + 1, depth + 1)
-    } else if at < opened {
-      opening_more_sees_more(root, children, depth, at + 1, opened)
-    } else {
-      opening_more_sees_more(root, children, depth, opened, at)
-    }
-  }
 }
 
 pub fn count_top<Node: Owned + Copy, E>(

@@ -2,6 +2,8 @@
 // and it shares nothing with the code that it judges.
 import ./tally { Facts, Measure, Tally, added }
 
+part proofs/truth
+
 // The nodes at a depth, from left to right.
 pub spec fn row_at<Node: Exact>(
   root: Node,
@@ -122,88 +124,5 @@ pub spec fn are_true<Node: Exact>(
     every measure: Measure {
       level.get(measure).value() == true_amount(row_at(root, children, depth), measure, facts)
     }
-  }
-}
-
-pub proof fn true_levels_add_up<Node: Exact>(
-  levels: [Tally],
-  root: Node,
-  children: fn(Node) -> List<Node>,
-  facts: fn(Node) -> Facts,
-  measure: Measure,
-) {
-  require are_true(levels, root, children, facts)
-
-  claim added(levels, measure)
-    == true_amount(nodes_above(root, children, levels.size), measure, facts)
-
-  if levels.size > 0 {
-    true_levels_add_up(levels[..levels.size - 1], root, children, facts, measure)
-  }
-}
-
-pub proof fn shares_add_up<Node: Exact>(nodes: [Node], measure: Measure, facts: fn(Node) -> Facts) {
-  claim nodes.sum(node => share_of(facts(node), measure)) == true_amount(nodes, measure, facts)
-}
-
-pub proof fn families_add_up<Node: Exact>(nodes: [Node], children: fn(Node) -> List<Node>) {
-  claim nodes.sum(node => children(node).size) == nodes.flat_map(children).size
-}
-
-pub proof fn child_is_in_next_row<Node: Exact>(
-  row: [Node],
-  children: fn(Node) -> List<Node>,
-  parent: Node,
-  child: Node,
-) {
-  require is_among(parent, row), is_among(child, children(parent))
-
-  claim is_among(child, row.flat_map(children))
-
-  rest = row[..row.size - 1]
-  if is_among(parent, rest) { child_is_in_next_row(rest, children, parent, child) }
-}
-
-pub proof fn deeper_has_more<Node: Exact>(
-  root: Node,
-  children: fn(Node) -> List<Node>,
-  a: Int,
-  b: Int,
-) {
-  require a <= b
-
-  claim nodes_above(root, children, a).size <= nodes_above(root, children, b).size
-}
-
-pub proof fn opening_more_sees_more<Node: Exact>(
-  root: Node,
-  children: fn(Node) -> List<Node>,
-  depth: Int,
-  a: Int,
-  b: Int,
-) {
-  require depth >= 0, 0 <= a <= b <= row_at(root, children, depth).size
-
-  claim seen_after(root, children, depth, a) <= seen_after(root, children, depth, b)
-  claim seen_after(root, children, depth, b) <= nodes_above(root, children, depth + 2).size
-
-  row = row_at(root, children, depth)
-  flat_map_join(row[..a], row[a..b], children)
-  flat_map_join(row[..b], row[b..], children)
-}
-
-// There's nothing below an empty depth.
-pub proof fn ends_at<Node: Exact>(
-  root: Node,
-  children: fn(Node) -> List<Node>,
-  end: Int,
-  depth: Int,
-) {
-  require row_at(root, children, end).size == 0
-
-  claim nodes_above(root, children, depth).size <= nodes_above(root, children, end).size
-  claim if depth >= end {
-    row_at(root, children, depth).size == 0
-      and identical(nodes_above(root, children, depth), nodes_above(root, children, end))
   }
 }

@@ -1,0 +1,75 @@
+// Lemmas on how a probe's nodes relate to the tree's.
+part of generation
+
+pub proof fn Generation.needs_nodes(self, row: [Node]) {
+  require @is_drawn_from(row)
+
+  claim @members.is_empty() or row.size > 0
+}
+
+// Where the nodes are alike, it doesn't matter which of them were kept.
+pub proof fn Generation.stands_in_for(self, row: [Node], f: fn(Node) -> Int) {
+  require @is_drawn_from(row), @weight() == row.size, is_same_for_all(row, f)
+
+  claim @weighted_sum(f) == row.sum(f)
+
+  if row.size > 0 {
+    prove every member in @members.values() { f(member.node) == f(row[0]) }
+    sum_scaled(
+      @members.values(),
+      f(row[0]),
+      member => member.weight.value(),
+      member => member.weight.value() * f(member.node),
+    )
+    sum_bounds(row, f, f(row[0]), f(row[0]))
+  } else {
+    @needs_nodes(row)
+  }
+}
+
+pub proof fn Generation.has_true_families(self, row: [Node], children: fn(Node) -> List<Node>) {
+  require @is_drawn_from(row), @weight() == row.size
+  require is_same_for_all(row, node => children(node).size)
+
+  claim @members.values().sum(parent => parent.weight.value() * children(parent.node).size)
+    == row.flat_map(children).size
+
+  @stands_in_for(row, node => children(node).size)
+  families_add_up(row, children)
+}
+
+pub proof fn Generation.has_true_amount(
+  self,
+  row: [Node],
+  measure: Measure,
+  facts: fn(Node) -> Facts,
+) {
+  require @is_drawn_from(row), @weight() == row.size
+  require is_same_for_all(row, node => share_of(facts(node), measure))
+
+  claim @weighted_sum(node => share_of(facts(node), measure)) == true_amount(row, measure, facts)
+
+  @stands_in_for(row, node => share_of(facts(node), measure))
+  shares_add_up(row, measure, facts)
+}
+
+pub proof fn Generation.stays_in_tree(
+  self,
+  parents: Generation<Node, Category>,
+  row: [Node],
+  children: fn(Node) -> List<Node>,
+) {
+  require parents.is_drawn_from(row), @is_born_of(parents, children)
+
+  claim @is_drawn_from(row.flat_map(children))
+
+  prove every _, member in @members {
+    every _, parent in parents.members {
+      if is_among(member.node, children(parent.node)) {
+        is_among(member.node, row.flat_map(children))
+      }
+    }
+  } by {
+    child_is_in_next_row(row, children, parent.node, member.node)
+  }
+}
