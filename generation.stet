@@ -3,10 +3,7 @@
 import big { Integer }
 import ./dice { Dice }
 import ./tally { Facts, Measure, Tally }
-import ./truth {
-  child_is_in_next_row, families_add_up, is_among, is_same_for_all, share_of, shares_add_up,
-  true_amount,
-}
+import ./truth { families_add_up, is_among, is_same_for_all, share_of, true_amount }
 
 part proofs/generation
 

@@ -125,7 +125,9 @@ pub fn estimate<Node: Owned + Copy, Category: Key + Owned + Copy, E>(
     }
   }
 
-  var top = count_top(root, options.exact_budget, children, node => {
+  exact_budget = options.exact_budget
+  depth_limit = options.depth_limit
+  var top = count_top(root, exact_budget, children, node => {
     Facts { is_solution: is_solution(node), cost: cost(node) }
   })
 
@@ -135,32 +137,24 @@ pub fn estimate<Node: Owned + Copy, Category: Key + Owned + Copy, E>(
   prove start.is_in(root, children)
 
   // The count goes on past the depth limit, in case the whole tree fits. This one didn't.
-  var results = Survey(top.levels.first_items(options.depth_limit + 1))
+  var results = Survey(top.levels.first_items(depth_limit + 1))
   for _ in 0..options.probes {
-    invariant results.counted.size == min(top.levels.size, options.depth_limit + 1)
-    invariant every probe in results.probes {
-      probe.ends_truly(root, children, options.depth_limit)
-    }
+    invariant results.counted.size == min(top.levels.size, depth_limit + 1)
+    invariant every probe in results.probes { probe.ends_truly(root, children, depth_limit) }
 
     invariant every probe in results.probes {
-      covers_seen(
-        probe.tally.nodes.value(),
-        root,
-        children,
-        options.exact_budget,
-        options.depth_limit,
-      )
+      covers_seen(probe.tally.nodes.value(), root, children, exact_budget, depth_limit)
     }
 
-    invariant if branches_uniformly(root, children, options.depth_limit) {
+    invariant if branches_uniformly(root, children, depth_limit) {
       every probe in results.probes {
-        probe.is_true(root, children, is_solution, cost, options.depth_limit)
+        probe.is_true(root, children, is_solution, cost, depth_limit)
       }
     }
 
     descent = start.descend(
       proof_only(root),
-      options.depth_limit,
+      depth_limit,
       children,
       node => Facts { is_solution: is_solution(node), cost: cost(node) },
       category,
@@ -168,20 +162,19 @@ pub fn estimate<Node: Owned + Copy, Category: Key + Owned + Copy, E>(
     )
 
     results.add(descent)
-    prove results.probes[results.probes.size - 1].ends_truly(root, children, options.depth_limit)
-    prove if branches_uniformly(root, children, options.depth_limit) {
-      results.probes[results.probes.size - 1].is_true(
-        root, children, is_solution, cost, options.depth_limit,
-      )
+    spec latest = results.probes[results.probes.size - 1]
+    prove latest.ends_truly(root, children, depth_limit)
+    prove if branches_uniformly(root, children, depth_limit) {
+      latest.is_true(root, children, is_solution, cost, depth_limit)
     }
 
     proof start.frontier.bounds_seen(
       root,
       children,
       top.levels.size,
-      options.exact_budget,
-      options.depth_limit,
-      results.probes[results.probes.size - 1].tally.nodes.value(),
+      exact_budget,
+      depth_limit,
+      latest.tally.nodes.value(),
     )
   }
 

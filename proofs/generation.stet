@@ -14,16 +14,12 @@ pub proof fn Generation.stands_in_for(self, row: [Node], f: fn(Node) -> Int) {
   claim @weighted_sum(f) == row.sum(f)
 
   if row.size > 0 {
-    prove every member in @members.values() { f(member.node) == f(row[0]) }
     sum_scaled(
       @members.values(),
       f(row[0]),
       member => member.weight.value(),
       member => member.weight.value() * f(member.node),
     )
-    sum_bounds(row, f, f(row[0]), f(row[0]))
-  } else {
-    @needs_nodes(row)
   }
 }
 
@@ -50,7 +46,6 @@ pub proof fn Generation.has_true_amount(
   claim @weighted_sum(node => share_of(facts(node), measure)) == true_amount(row, measure, facts)
 
   @stands_in_for(row, node => share_of(facts(node), measure))
-  shares_add_up(row, measure, facts)
 }
 
 pub proof fn Generation.stays_in_tree(
@@ -62,14 +57,4 @@ pub proof fn Generation.stays_in_tree(
   require parents.is_drawn_from(row), @is_born_of(parents, children)
 
   claim @is_drawn_from(row.flat_map(children))
-
-  prove every _, member in @members {
-    every _, parent in parents.members {
-      if is_among(member.node, children(parent.node)) {
-        is_among(member.node, row.flat_map(children))
-      }
-    }
-  } by {
-    child_is_in_next_row(row, children, parent.node, member.node)
-  }
 }

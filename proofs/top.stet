@@ -5,9 +5,6 @@ pub proof fn Frontier.splits_row(self, root: Node, children: fn(Node) -> List<No
   require @is_at(root, children, depth)
 
   claim identical(row_at(root, children, depth), @listed + @unopened.flat_map(children))
-
-  last = row_at(root, children, depth - 1)
-  flat_map_join(last[..last.size - @unopened.size], @unopened, children)
 }
 
 // The counted depths and the listed nodes are all that the count saw.

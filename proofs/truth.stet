@@ -18,26 +18,8 @@ pub proof fn true_levels_add_up<Node: Exact>(
   }
 }
 
-pub proof fn shares_add_up<Node: Exact>(nodes: [Node], measure: Measure, facts: fn(Node) -> Facts) {
-  claim nodes.sum(node => share_of(facts(node), measure)) == true_amount(nodes, measure, facts)
-}
-
 pub proof fn families_add_up<Node: Exact>(nodes: [Node], children: fn(Node) -> List<Node>) {
   claim nodes.sum(node => children(node).size) == nodes.flat_map(children).size
-}
-
-pub proof fn child_is_in_next_row<Node: Exact>(
-  row: [Node],
-  children: fn(Node) -> List<Node>,
-  parent: Node,
-  child: Node,
-) {
-  require is_among(parent, row), is_among(child, children(parent))
-
-  claim is_among(child, row.flat_map(children))
-
-  rest = row[..row.size - 1]
-  if is_among(parent, rest) { child_is_in_next_row(rest, children, parent, child) }
 }
 
 pub proof fn deeper_has_more<Node: Exact>(
@@ -64,7 +46,6 @@ pub proof fn opening_more_sees_more<Node: Exact>(
   claim seen_after(root, children, depth, b) <= nodes_above(root, children, depth + 2).size
 
   row = row_at(root, children, depth)
-  flat_map_join(row[..a], row[a..b], children)
   flat_map_join(row[..b], row[b..], children)
 }
 
