@@ -55,6 +55,14 @@ test "any other is probed, and its report adds up" (sprouts: [Sprout], budget: F
   expect float(total.cost).is_near(found.levels.sum(l => float(l.figures.cost)), 1e-6)
 }
 
+test "the default budget is 10,000 nodes" {
+  size = each(10_000, 10_001)
+  var rng = random.new(1)
+  found = estimate(0, n => List.filled(if n == 0 { size - 1 } else { 0 }, 1), edit rng)
+  expect (found.total is :exact(_)) == (size == 10_000)
+  expect found.total_reached().nodes.rounded().to_int() == size
+}
+
 // Nothing is merged, so nothing is left to chance, and the probes have to match the model.
 test "with a category for each node, every figure is true" (sprouts: [Sprout], limit: Few) {
   model = Model(sprouts)
@@ -260,6 +268,13 @@ test "a category for that subtree makes every probe right" {
 // The calls that a naive Fibonacci function makes. There are 2 F(n + 1) - 1 for n.
 fn fibonacci_calls(n: Int) -> List<Int> {
   if n < 2 { [] } else { [n - 1, n - 2] }
+}
+
+test "a second estimate from the same generator is a fresh one" {
+  var rng = random.new(1)
+  options = Options { exact_budget: 10, probes: 20 }
+  first = estimate(20, fibonacci_calls, edit rng, options: options)
+  expect estimate(20, fibonacci_calls, edit rng, options: options).probes != first.probes
 }
 
 test "categories steady an estimate, and its error says by how much" {
