@@ -73,17 +73,27 @@ Each figure is an `Amount`, an exact fraction that can't overflow. Print it, or 
 Probes know nothing of a subtree that all of them miss. If rare branches hold most of your tree, the estimate is usually too low, and may come with a small error and no warning. Give such branches a category of their own. For the same reason, an estimate of 0 solutions doesn't mean that there are none.
 
 ## What's proved, and what's tested
-The proofs are checked for a tree of any shape whose nodes and categories are Ints (proved.stet), and for the demo's. They take your functions to give the same answer each time.
+The claims are at the top of `estimate` in sizeup.stet, and compare its report with the tree itself, as truth.stet defines it. They hold whatever the random numbers are.
 
 Proved:
-- The exact count has the right nodes, solutions and cost at each depth that it finishes. It reaches the bottom if the tree fits the budget, and never otherwise.
-- Merging adds a node's whole weight to its category, and leaves the other categories alone. A step down gives a total weight of each parent's weight times its number of children.
-- The total is labeled `:cut_off` exactly when one of the report's probes is marked as cut off. A report that isn't exact has all the probes that you asked for, and no level below the depth limit.
-- Given the probes' totals, the check for dominance finds a probe exactly when one supplies more than half.
+- A report is labeled `:exact` if the tree fits the budget, and never otherwise. Its nodes, solutions and cost are then true, in all and at each depth. In any report, so are those of a depth that says it was counted.
+- With uniform branching, every probe gives the true node count down to the depth limit. It gives the true cost too if the nodes at each depth all cost the same, and likewise for solutions.
+- A probe is marked as cut off only at the depth limit, and only if the tree goes on below it. Any other probe ends at a depth that has a leaf. The total is labeled `:cut_off` exactly when a probe is marked, and there's no level below the limit unless the report is exact.
+- An estimate has all the probes that you asked for, and its total is the exact mean of theirs. `rounded()` gives the nearest whole number.
+- No probe gives fewer nodes than the exact count saw down to the depth limit, so neither does their mean.
+- Nodes, solutions and cost each get a warning exactly when one probe supplies more than half of the total, with no credit for the depths that were counted. The warning names that probe.
+- Inside a probe, merging adds a node's whole weight to its category, and leaves the other categories alone. A step down gives a total weight of each parent's weight times its number of children.
+
+Where the proofs stop:
+- They're checked for a tree of any shape whose nodes and categories are Ints (proved.stet), and for the trees of the demo and test/large.stet. They take your functions to give the same answer each time, and not to fail.
+- They cover the calls that return, and don't show that a call ends or never panics. They assume the claims of std and `big`.
 
 Only tested:
-- The exact count reaches the report unchanged and labeled `:exact`, and a dominant probe becomes a warning.
-- With uniform branching, every probe gives the true node count. That's tested on generated trees, and on one of about 10^6020 nodes.
-- Estimates are right on average. On generated trees of ten nodes, a test goes through every outcome of a probe's random choices. The choices' odds are tested by sampling.
-- A probe is marked as cut off exactly when the limit shortened it, and one that isn't never estimates fewer nodes than the budget.
-- The averages, standard errors and text.
+- Estimates are right on average. On generated trees of ten nodes, a test goes through every outcome of a probe's random choices, and another shows that `estimate` reports the mean of those same probes. The choices' odds are tested by sampling.
+- Your categories reach the probes, and so do costs and solutions that vary within a depth. With a category for each node, every figure has to match a plain count.
+- A probe is marked as cut off whenever the limit shortened it, even if the tree has a leaf at that depth too.
+- The figures for the depths that were probed, and that the levels add up to the total.
+- A seed repeats its report, and a failure in `children` is passed on.
+- A warning's share, the standard errors, `to_float()` and the text.
+
+Checked at run time, where it isn't proved: that a cost is 0 or more, that the options are in range, and that no weight or amount is negative. Breaking one of those is a panic.
