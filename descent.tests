@@ -1,4 +1,3 @@
-import arrays
 import big { Integer }
 import random
 import ./dice { Choices }
@@ -130,12 +129,21 @@ test "an estimate is the mean of those probes" (sprouts: [Sprout], seed: u8, lim
 }
 
 fn column_sums(tallies: [Tally]) -> [Int; 3] {
-  arrays.map([0, 1, 2], i => tallies.sum(tally => columns(tally)[i]))
+  var sums = [0; 3]
+  for tally in tallies {
+    for i, n in columns(tally) { sums[i] += n }
+  }
+
+  sums
 }
 
 // A float holds a small number of quarters exactly.
 fn times_four(figures: Figures) -> [Int; 3] {
-  arrays.map([figures.nodes, figures.solutions, figures.cost], amount => {
-    (4.0 * (amount.to_float() else panic("it's small"))).to_int() else panic("it's small")
-  })
+  var quarters = [0; 3]
+  for i, amount in [figures.nodes, figures.solutions, figures.cost] {
+    mean = amount.to_float() else panic("it's small")
+    quarters[i] = (4.0 * mean).to_int() else panic("it's small")
+  }
+
+  quarters
 }
