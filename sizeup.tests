@@ -205,6 +205,21 @@ test "a large family that the count ran into is in every probe" {
   for probe in found.probes { expect probe.tally.nodes.to_int() == 55_001 }
 }
 
+// The ways to put some things in order. A node is how many of them are left.
+fn orderings(left: Int) -> List<Int> { List.filled(left, left - 1) }
+
+// This counts random words in place of time, which would depend on the machine.
+test "a probe of a wide, deep tree draws fewer random words than it lists children" {
+  var rng = random.new(1), replay = random.new(1)
+  found = estimate(200, orderings, edit rng, options: Options { exact_budget: 1, probes: 1 })
+  expect "{found.total_reached().nodes}" == "2.14e375"
+
+  first_unused = rng.next()
+  var words = 0
+  while replay.next() != first_unused { words += 1 }
+  expect words < 200 * 201 / 2
+}
+
 test "the largest costs add up without overflow" {
   var rng = random.new(1)
   found = estimate(0, n => if n == 0 { [1, 1] } else { [] }, edit rng, cost: _ => Int.max_value())
