@@ -147,3 +147,39 @@ fn times_four(figures: Figures) -> [Int; 3] {
 
   quarters
 }
+
+// Real dice that count the draws by weight, each of which takes as long as the weights are large.
+type CountingDice { rng: random.Rng, weighings: Int = 0 }
+
+CountingDice is Dice {
+  fn pick(edit self, count: Choices) -> Int { @rng.pick(count) }
+
+  fn wins(edit self, part: Integer, whole: Integer) -> Bool {
+    @weighings += 1
+    @rng.wins(part, whole)
+  }
+}
+
+fn colors_among(model: Model, nodes: [Int]) -> Int {
+  Set.of(nodes.map(node => model.sprouts[node].color)).size
+}
+
+test "a probe weighs each category of a family once at most" (sprouts: [Sprout], seed: u8) {
+  model = Model(sprouts)
+  start = start_of(model, 1 + Int(seed) % model.size()) else return
+  var dice = CountingDice { rng: random.new(seed) }, allowed = start.listed.size
+  _ = start.descend(
+    proof_only(0),
+    model.height(),
+    node => {
+      family = model.children(node)
+      allowed += colors_among(model, family)
+      family
+    },
+    node => model.facts(node),
+    node => model.sprouts[node].color,
+    edit dice,
+  )
+
+  expect dice.weighings <= allowed
+}
