@@ -37,10 +37,10 @@ fn main() {
 ```
 ```text
 Estimated from 1,000 probes, which reached depth 100:
-  nodes: 5.62e22 (standard error 1.4%)
-  solutions: 6.04e20 (standard error 3.8%)
-  cost: 1.12e24 (standard error 1.4%)
-That's 1.12e24 ns.
+  nodes: 5.72e22 (standard error 1.4%)
+  solutions: 6.38e20 (standard error 3.6%)
+  cost: 1.14e24 (standard error 1.4%)
+That's 1.14e24 ns.
 ```
 
 demo/main.stet does the same for the n queens puzzle, and turns the cost into days or years. Build it with `stet build demo/main.stet -o tmp/demo`.

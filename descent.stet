@@ -1,6 +1,7 @@
 // Sends one probe from where the exact count stopped to the bottom of the tree, or the depth limit.
+import big { Integer }
 import ./dice { Dice }
-import ./generation { Generation }
+import ./generation { Generation, are_groups_of, by_category }
 import ./tally { Facts, Measure, Tally, added }
 import ./top { Frontier }
 import ./truth {
@@ -174,8 +175,9 @@ fn Start.first_generation<Node: Owned + Copy, Category: Key + Owned + Copy, E>(
     result.weight() == row_at(root, children, @depth).size
   }
 
+  one = Integer.from_int(1)
   var parents = Generation<Node, Category>.new()
-  parents.merge_groups(@unopened, edit dice)
+  parents.merge_groups(@unopened, one, edit dice)
   var generation = parents.next(children, category, edit dice)
   proof if @is_in(root, children) {
     generation.stays_in_tree(parents, @frontier.unopened, children)
@@ -185,39 +187,10 @@ fn Start.first_generation<Node: Owned + Copy, Category: Key + Owned + Copy, E>(
     }
   }
 
-  generation.merge_groups(@listed, edit dice)
+  generation.merge_groups(@listed, one, edit dice)
   prove if @is_in(root, children) {
     generation.is_drawn_from(@frontier.listed + @frontier.unopened.flat_map(children))
   }
 
   generation
-}
-
-spec fn are_groups_of<Node: Owned + Copy, Category: Key + Owned + Copy>(
-  groups: Map<Category, List<Node>>,
-  nodes: [Node],
-) -> Bool {
-  groups.values().sum(group => group.size) == nodes.size and every _, group in groups {
-    every node in group { is_among(node, nodes) }
-  }
-}
-
-fn by_category<Node: Owned + Copy, Category: Key + Owned + Copy>(
-  take nodes: List<Node>,
-  category: fn(Node) -> Category,
-) -> Map<Category, List<Node>> {
-  claim are_groups_of(result, old nodes)
-
-  var groups = Map<Category, List<Node>>()
-  for at, node in take nodes {
-    invariant groups.values().sum(group => group.size) == at
-    invariant every _, group in groups {
-      every member in group { is_among(member, old nodes) }
-    }
-
-    key = category(node)
-    groups.get_or_insert(key, []).push(node)
-  }
-
-  groups
 }

@@ -65,8 +65,14 @@ pub fn Generation.merge(
 }
 
 // Merges a random node from each group, which stands for the whole group.
-pub fn Generation.merge_groups(edit self, groups: Map<Category, List<Node>>, edit dice: any Dice) {
-  claim @weight() == (old self).weight() + groups.values().sum(nodes => nodes.size)
+// `weight` is that of a single node.
+pub fn Generation.merge_groups(
+  edit self,
+  groups: Map<Category, List<Node>>,
+  weight: Integer,
+  edit dice: any Dice,
+) {
+  claim @weight() == (old self).weight() + weight.value() * groups.values().sum(nodes => nodes.size)
   claim @members.is_empty() == ((old @members).is_empty() and groups.is_empty())
   claim every key, member in @members {
     (groups.get(key) is some(group) and is_among(member.node, group))
@@ -75,7 +81,7 @@ pub fn Generation.merge_groups(edit self, groups: Map<Category, List<Node>>, edi
 
   for category, nodes in groups {
     node = nodes[dice.pick(nodes.size)]
-    @merge(category, node, Integer.from_int(nodes.size), edit dice)
+    @merge(category, node, weight.mul_int(nodes.size), edit dice)
   }
 }
 
@@ -114,16 +120,8 @@ pub fn Generation.next<Node: Owned + Copy, Category: Key + Owned + Copy, E>(
       every key, done in @members { _rest.has(key) or children(done.node).size == 0 }
     }
 
-    spec was_empty = next.members.is_empty()
-    spec before = next.weight()
-    for at, child in take children(parent.node) {
-      invariant next.weight() == before + parent.weight.value() * at
-      invariant next.is_born_of(self, children)
-      invariant next.members.is_empty() == (was_empty and at == 0)
-
-      key = category(child)
-      next.merge(key, child, parent.weight, edit dice)
-    }
+    // A weight can have thousands of digits, so siblings are merged a category at a time.
+    next.merge_groups(by_category(children(parent.node), category), parent.weight, edit dice)
   }
 
   next
@@ -137,4 +135,33 @@ pub fn Generation.tally(self, facts: fn(Node) -> Facts) -> Tally {
   var tally = Tally.zero()
   for _, member in @members { tally.count(facts(member.node), member.weight) }
   tally
+}
+
+pub spec fn are_groups_of<Node: Owned + Copy, Category: Key + Owned + Copy>(
+  groups: Map<Category, List<Node>>,
+  nodes: [Node],
+) -> Bool {
+  groups.values().sum(group => group.size) == nodes.size and every _, group in groups {
+    every node in group { is_among(node, nodes) }
+  }
+}
+
+pub fn by_category<Node: Owned + Copy, Category: Key + Owned + Copy>(
+  take nodes: List<Node>,
+  category: fn(Node) -> Category,
+) -> Map<Category, List<Node>> {
+  claim are_groups_of(result, old nodes)
+
+  var groups = Map<Category, List<Node>>()
+  for at, node in take nodes {
+    invariant groups.values().sum(group => group.size) == at
+    invariant every _, group in groups {
+      every member in group { is_among(member, old nodes) }
+    }
+
+    key = category(node)
+    groups.get_or_insert(key, []).push(node)
+  }
+
+  groups
 }

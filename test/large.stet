@@ -33,5 +33,6 @@ fn main() {
   run("100,000 probes", 3, 1, Options { probes: 100_000, depth_limit: 30 })
   run("20,000 depths", 2, 1, Options { probes: 10, depth_limit: 20_000 })
   run("100,000 children each", 100_000, 1, Options { probes: 10, depth_limit: 10 })
+  run("1,000 children each, 1,000 deep", 1000, 1, Options { probes: 100 })
   run("100 categories", 100, 100, Options { probes: 100, depth_limit: 12 })
 }
