@@ -8,10 +8,16 @@ test "an amount is shown with at least three significant digits" {
     (7, 2, "3.50"),
     (92_000, 1000, "92"),
     (92_049, 1000, "92.0"),
+    (199, 2, "99.5"),
+    (399, 4, "99.8"),
+    (99_949, 1000, "99.9"),
+    (99_950, 1000, "100"),
     (99_999, 1000, "100"),
     (2_469_135, 2, "1,234,568"),
     (999_999_999_999, 1, "999,999,999,999"),
+    (1_999_999_999_999, 2, "1.00e12"),
     (1_000_000_000_000, 1, "1.00e12"),
+    (2_469_999_999_999, 2, "1.23e12"),
     (1_235_000_000_000, 1, "1.24e12"),
     (9_995_000_000_000, 1, "1.00e13"),
     (1, Int.max_value(), "0.000000000000000000108"),
