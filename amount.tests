@@ -26,6 +26,19 @@ test "an amount is shown with at least three significant digits" {
   expect "{mean(sum, count)}" == text
 }
 
+// Rounding goes wrong at a tie or next to one, so this tries all of them, from 0.1 to 10^14.
+test "what's printed is right to three significant digits" {
+  (zeros, nudge) = (each(0..=14), each(-1..=1))
+  for leading in 1000..10_000 by 5 {
+    sum = leading * 10.pow(zeros) + nudge
+    text = "{mean(sum, 10_000)}"
+    printed = text.replace(",", "").to_float() else panic("it's a number")
+    printed_sum = (printed * 10_000.0).round().to_int() else panic("it fits, as the sum does")
+    third_digit = 10.pow("{sum}".size - 3)
+    expect 2 * (printed_sum - sum).abs() <= third_digit
+  }
+}
+
 test "an amount beyond any float keeps all its digits" {
   huge = Integer.from_int(3).pow(1000)
   amount = Amount.mean(huge.mul_int(7), 7)
