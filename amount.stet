@@ -33,22 +33,24 @@ pub fn Amount.to_float(self) -> F64? { @sum.divide_to_float(Integer.from_int(@co
 pub Amount is Shown {
   fn text(self) -> Text {
     whole = @rounded()
-    n = whole.to_int() else return scientific(whole)
-    if n >= 1_000_000_000_000 { return scientific(whole) }
-    if n >= 100 or whole.mul_int(@count) == @sum { return n.with_commas() }
+    n = whole.to_int() else return @scientific()
+    if n >= 1_000_000_000_000 { return @scientific() }
 
-    value = @to_float() else panic("the amount is under 100")
+    // From 99.95 up, the nearest whole number has all three digits.
+    value = @to_float() else panic("the amount is under 10^12")
+    if value >= 99.95 or whole.mul_int(@count) == @sum { return n.with_commas() }
+
     magnitude = value.log10().floor().to_int(-19, 2) else panic("the amount is at least 1 / count")
     value.to_fixed(2 - magnitude)
   }
 }
 
-// Writes a number of three or more digits in the form 1.23e45.
-fn scientific(n: Integer) -> Text {
-  dropped = n.decimal().size - 3
+// Writes an amount of 100 or more in the form 1.23e45.
+fn Amount.scientific(self) -> Text {
+  dropped = @rounded().decimal().size - 3
 
   // This has four digits if it's rounded up to 1000.
-  leading = rounded_quotient(n, Integer.from_int(10).pow(dropped)).decimal()
+  leading = rounded_quotient(@sum, Integer.from_int(10).pow(dropped).mul_int(@count)).decimal()
   "{leading[..1]}.{leading[1..3]}e{dropped + leading.size - 1}"
 }
 
