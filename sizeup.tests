@@ -133,6 +133,7 @@ test "a limit above where the count stopped still cuts the estimate there" {
   found = estimate(0, _ => [0, 0], edit rng, options: Options { exact_budget: 100, depth_limit })
   expect found.total is :cut_off(total) and total.nodes.rounded().to_int() == (2 << depth_limit) - 1
   expect found.cut_off_count() == 1000 and found.levels.size == depth_limit + 1
+  expect "{found}".lines()[0].ends_with("with 1,000 of 1,000 probes cut off:")
 }
 
 // The nodes that a breadth-first search has seen by the time that it's over its budget.
