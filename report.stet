@@ -127,7 +127,10 @@ fn Report.heading(self) -> Text {
   match @total {
     :exact(_) => "Counted exactly, to the bottom at depth {depth}:"
     :estimated(_) => "Estimated from {probes}, which reached depth {depth}:"
-    :cut_off(_) => "Estimated only to depth {depth}, with {@cut_off_count()} of {probes} cut off:"
+    :cut_off(_) => {
+      cut_off = @cut_off_count().with_commas()
+      "Estimated only to depth {depth}, with {cut_off} of {probes} cut off:"
+    }
   }
 }
 
