@@ -81,6 +81,16 @@ pub fn estimate<Node: Owned + Copy, Category: Key + Owned + Copy, E>(
     }
   }
 
+  // The top is counted as far down as the budget and the depth limit allow.
+  claim if succeeds {
+    every depth in 0..=options.depth_limit {
+      if row_at(root, children, depth).size > 0
+          and nodes_above(root, children, depth + 1).size <= options.exact_budget {
+        depth < result.levels.size and result.levels[depth].source is :counted
+      }
+    }
+  }
+
   // With uniform branching, every probe is right.
   claim if succeeds and branches_uniformly(root, children, options.depth_limit) {
     every probe in result.probes {

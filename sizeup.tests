@@ -43,6 +43,7 @@ test "any other is probed, and its report adds up" (sprouts: [Sprout], budget: F
   }
 
   for depth, level in found.levels {
+    expect (level.source is :counted) == (model.depths.count(other => other <= depth) <= budget)
     match level.source {
       :counted => expect whole(level.figures) == model.tally(model.nodes_at(depth))
       :probed(n) => expect n > 0 and n == found.probes.count(probe => probe.depth >= depth)
