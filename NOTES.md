@@ -1,8 +1,10 @@
 # Notes
 
 ## Open questions about the spec
-- **Does the depth limit apply to a tree that fits the exact budget?** The spec promises an exact count with no exception, and speaks of the limit only for probes. So such a tree is counted to its bottom, however deep. Any other tree is reported only down to the limit.
-- **When does one probe dominate?** The spec gives no threshold. We warn when one probe supplies more than half of the estimated nodes, solutions or cost.
+- **Does the depth limit apply to a tree that fits the exact budget?** The spec promises an exact count with no exception, and speaks of the limit only for probes. So such a tree is counted to its bottom, however deep. Any other tree is reported only down to the limit. The price is that the limit doesn't protect the caller's functions: with `n => [n * 2]` and a limit of 40, the count goes on until that overflows. The alternative is to stop the count at the limit, and call such a tree cut off.
+- **When does one probe dominate?** The spec gives no threshold. We warn when one probe supplies more than half of the estimated nodes, solutions or cost. So there's no warning if two lucky probes supply half each, or if one supplies all of a single depth. The alternative is a lower threshold, or a warning for each depth.
+- **Should the nodes that the exact count listed at its last, unfinished depth be tallied exactly?** Every probe includes their number, but only samples their solutions and cost. So a root with 10,000 leaves, of which one costs 10^9, is usually given a cost of 10,001 with an error of 0.0%. That's right on average. The alternative is to ask about each of those nodes once.
+- **Should an estimate say that it may have missed something?** A tree in which each inner node has a leaf and another inner node never ends, yet with a depth limit of 6,000 it's `:estimated` at about 10,000 nodes, with an error under 1% and no warning, as every probe soon takes a leaf. README.md says that this can happen, but the report doesn't. The alternative is a caution in every estimate's text.
 
 ## Rules that must always hold
 1. If my tree fits the budget, I get its exact size, labeled exact. Nothing else is labeled exact.

@@ -53,9 +53,11 @@ demo/main.stet does the same for the n queens puzzle, and turns the cost into da
 | `is_solution` | Whether a node is a solution. It needn't be a leaf | None is |
 | `cost` | The cost of visiting one node, as a whole number of your own unit, 0 or more | 1 |
 | `category` | Any Map key. Give the same one to nodes whose subtrees should be about as large | One for all |
-| `options` | `sizeup.Options { exact_budget: 10_000, probes: 1000, depth_limit: 1000 }`, or some of those fields | Those values |
+| `options` | `sizeup.Options { exact_budget: 10_000, probes: 1000, depth_limit: 1000 }`, or some of those fields. The first two are 1 or more, and the limit is from 0 to 2^56 | Those values |
 
 Any categories give estimates that are right on average, and good ones give steadier estimates. A probe lists the children of one node per category at each depth, so keep to tens or hundreds. If every node has its own category, each probe is the whole search.
+
+The depth limit bounds the estimate, and not the nodes that your functions are given. The exact count goes as deep as its budget lasts, and a probe lists the children of its nodes at the limit. If your functions can't handle a deep node, have `children` stop there.
 
 ## What you get
 | In the report | What it is |
@@ -70,13 +72,14 @@ Any categories give estimates that are right on average, and good ones give stea
 
 Each figure is an `Amount`, an exact fraction that can't overflow. Print it, or call `rounded()` for a `big.Integer` or `to_float()` for an optional F64.
 
-Probes know nothing of a subtree that all of them miss. If rare branches hold most of your tree, the estimate is usually too low, and may come with a small error and no warning. Give such branches a category of their own. For the same reason, an estimate of 0 solutions doesn't mean that there are none.
+Probes know nothing of a subtree that all of them miss. If rare branches hold most of your tree, the estimate is usually too low, and may come with a small error and no warning. Give such branches a category of their own. For the same reason, an estimate of 0 solutions doesn't mean that there are none, and `:estimated` doesn't mean that the tree ends above the depth limit, or at all.
 
 ## What's proved, and what's tested
 The claims are at the top of `estimate` in sizeup.stet, and compare its report with the tree itself, as truth.stet defines it. They hold whatever the random numbers are.
 
 Proved:
-- A report is labeled `:exact` if the tree fits the budget, and never otherwise. Its nodes, solutions and cost are then true, in all and at each depth. In any report, so are those of a depth that says it was counted.
+- A report is labeled `:exact` if the tree fits the budget, and never otherwise. Its nodes, solutions and cost are then true, in all and at each depth.
+- Any other report counts the top depths that fit the budget together, down to the depth limit. A depth that says it was counted has its true figures.
 - With uniform branching, every probe gives the true node count down to the depth limit. It gives the true cost too if the nodes at each depth all cost the same, and likewise for solutions.
 - A probe is marked as cut off only at the depth limit, and only if the tree goes on below it. Any other probe ends at a depth that has a leaf. The total is labeled `:cut_off` exactly when a probe is marked, and there's no level below the limit unless the report is exact.
 - An estimate has all the probes that you asked for, and its total is the exact mean of theirs. `rounded()` gives the nearest whole number.
