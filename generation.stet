@@ -115,6 +115,11 @@ pub fn Generation.next<Node: Owned + Copy, Category: Key + Owned + Copy, E>(
 
   var next = Generation<Node, Category>.new()
   for _, parent in @members {
+    // The prover can find this one by itself, but not reliably.
+    invariant next.weight() + _rest.entry_list()
+        .sum(entry => entry.value.weight.value() * children(entry.value.node).size)
+      == @members.values().sum(other => other.weight.value() * children(other.node).size)
+
     invariant next.is_born_of(self, children)
     invariant if next.members.is_empty() {
       every key, done in @members { _rest.has(key) or children(done.node).size == 0 }
