@@ -10,10 +10,11 @@ import ./truth {
 }
 
 // A frontier that's sorted by category once, so that a probe can sample it without reading it all.
-// `depth` is that of the listed nodes.
+// `depth` is that of the listed nodes, and `listed_tally` is what they add to each probe.
 pub type Start<Node: Owned + Copy, Category: Key + Owned + Copy> {
   depth: Size,
   listed: Map<Category, List<Node>>,
+  listed_tally: Tally,
   unopened: Map<Category, List<Node>>,
   pub readonly frontier: ProofOnly<Frontier<Node>>,
 }
@@ -30,6 +31,7 @@ pub data Descent { levels: List<Tally>, is_cut_off: Bool }
 
 pub fn Start.new(
   take frontier: Frontier<Node>,
+  take listed_tally: Tally,
   depth: Size,
   category: fn(Node) -> Category,
 ) -> Start<Node, Category> {
@@ -41,6 +43,7 @@ pub fn Start.new(
     depth,
     frontier: proof_only(frontier),
     listed: by_category(take frontier.listed, category),
+    listed_tally,
     unopened: by_category(take frontier.unopened, category),
   }
 }
@@ -87,7 +90,8 @@ pub fn Start.descend<Node: Owned + Copy, Category: Key + Owned + Copy, E>(
     }
   }
 
-  var generation = @first_generation(root, children, category, edit dice)
+  unlisted = @sample_unlisted(root, children, category, edit dice)
+  var generation = @first_generation(root, children, unlisted, edit dice)
   var levels = List<Tally>()
   while not generation.members.is_empty() and @depth + levels.size <= depth_limit {
     decreases depth_limit - levels.size
@@ -132,8 +136,16 @@ pub fn Start.descend<Node: Owned + Copy, Category: Key + Owned + Copy, E>(
       }
     }
 
+    // The listed nodes are tallied already, so only the rest of their depth is estimated.
+    levels.push(
+      if levels.is_empty() {
+        @listed_tally.plus(unlisted.tally(facts))
+      } else {
+        generation.tally(facts)
+      }
+    )
+
     spec parents = generation
-    levels.push(generation.tally(facts))
     generation = generation.next(children, category, edit dice)
     proof if @is_in(root, children) {
       generation.stays_in_tree(parents, row_at(root, children, @depth + levels.size - 1), children)
@@ -155,41 +167,66 @@ pub fn Start.descend<Node: Owned + Copy, Category: Key + Owned + Copy, E>(
   Descent { levels, is_cut_off: not generation.members.is_empty() }
 }
 
-// The listed nodes join every probe, so none can miss what the exact count has already seen.
-fn Start.first_generation<Node: Owned + Copy, Category: Key + Owned + Copy, E>(
+// The generation stands for the children of the nodes that the exact count didn't open.
+spec fn Start.is_sampled_by(
+  self,
+  unlisted: Generation<Node, Category>,
+  root: Node,
+  children: fn(Node) -> List<Node>,
+) -> Bool {
+  rest = @frontier.unopened.flat_map(children)
+  unlisted.is_drawn_from(rest)
+    and (not is_same_for_all(row_at(root, children, @depth - 1), node => children(node).size)
+      or unlisted.weight() == rest.size)
+}
+
+// Samples the part of the start's depth that the exact count didn't list.
+fn Start.sample_unlisted<Node: Owned + Copy, Category: Key + Owned + Copy, E>(
   self,
   root: ProofOnly<Node>,
   children: fn(Node) -> List<Node> fails E,
   category: fn(Node) -> Category,
   edit dice: any Dice,
 ) -> Generation<Node, Category> fails E {
-  claim if succeeds and @is_in(root, children) {
-    not result.members.is_empty() and result.is_drawn_from(row_at(root, children, @depth))
-  }
+  claim if succeeds and @is_in(root, children) { @is_sampled_by(result, root, children) }
 
-  claim if succeeds and @is_in(root, children) { result.weight() >= @frontier.listed.size }
-
-  claim if succeeds
-      and @is_in(root, children)
-      and is_same_for_all(row_at(root, children, @depth - 1), node => children(node).size) {
-    result.weight() == row_at(root, children, @depth).size
-  }
-
-  one = Integer.from_int(1)
   var parents = Generation<Node, Category>.new()
-  parents.merge_groups(@unopened, one, edit dice)
-  var generation = parents.next(children, category, edit dice)
+  parents.merge_groups(@unopened, Integer.from_int(1), edit dice)
+  unlisted = parents.next(children, category, edit dice)
   proof if @is_in(root, children) {
-    generation.stays_in_tree(parents, @frontier.unopened, children)
-    @frontier.splits_row(root, children, @depth)
+    unlisted.stays_in_tree(parents, @frontier.unopened, children)
     if is_same_for_all(row_at(root, children, @depth - 1), node => children(node).size) {
       parents.has_true_families(@frontier.unopened, children)
     }
   }
 
-  generation.merge_groups(@listed, one, edit dice)
-  prove if @is_in(root, children) {
-    generation.is_drawn_from(@frontier.listed + @frontier.unopened.flat_map(children))
+  unlisted
+}
+
+// The listed nodes join every probe, so that it can go on below them too.
+fn Start.first_generation<Node: Owned + Copy, Category: Key + Owned + Copy, E>(
+  self,
+  root: ProofOnly<Node>,
+  children: fn(Node) -> List<Node> fails E,
+  unlisted: Generation<Node, Category>,
+  edit dice: any Dice,
+) -> Generation<Node, Category> {
+  spec is_sample = @is_in(root, children) and @is_sampled_by(unlisted, root, children)
+
+  claim if is_sample {
+    not result.members.is_empty() and result.is_drawn_from(row_at(root, children, @depth))
+  }
+
+  claim if is_sample
+      and is_same_for_all(row_at(root, children, @depth - 1), node => children(node).size) {
+    result.weight() == row_at(root, children, @depth).size
+  }
+
+  var generation = unlisted
+  generation.merge_groups(@listed, Integer.from_int(1), edit dice)
+  proof if is_sample {
+    @frontier.splits_row(root, children, @depth)
+    prove generation.is_drawn_from(@frontier.listed + @frontier.unopened.flat_map(children))
   }
 
   generation

@@ -46,7 +46,8 @@ fn small(n: Integer) -> Int { n.to_int() else panic("these trees are small") }
 
 fn start_of(model: Model, budget: Int) -> Start<Int, Color>? {
   top = count_top(0, budget, node => model.children(node), node => model.facts(node))
-  Start(try top.frontier, top.levels.size, node => model.sprouts[node].color)
+  frontier = try top.frontier
+  Start(frontier, model.tally(frontier.listed), top.levels.size, node => model.sprouts[node].color)
 }
 
 fn probe(model: Model, start: Start<Int, Color>, limit: Size, edit dice: any Dice) -> Descent {

@@ -12,7 +12,7 @@ import ./descent { Start }
 import ./report
 import ./survey { Survey, exact_report }
 import ./tally { Facts }
-import ./top { count_top }
+import ./top { count_top, tally_each }
 import ./truth { branches_uniformly, covers_seen, fits, nodes_above, row_at }
 
 pub type Amount = amount.Amount
@@ -142,7 +142,15 @@ pub fn estimate<Node: Owned + Copy, Category: Key + Owned + Copy, E>(
   })
 
   frontier = top.frontier.take() else return exact_report(top.levels)
-  start = Start(frontier, top.levels.size, category)
+
+  // Nodes below the limit add nothing, so the caller isn't asked about them.
+  listed_tally = if top.levels.size <= depth_limit {
+    tally_each(frontier.listed, node => Facts { is_solution: is_solution(node), cost: cost(node) })
+  } else {
+    Tally.zero()
+  }
+
+  start = Start(frontier, listed_tally, top.levels.size, category)
 
   prove start.is_in(root, children)
 

@@ -1,5 +1,5 @@
 import big { Integer }
-import ./model { Model, Sprout }
+import ./model { Model, Sprout, tally_of }
 
 type Few = Int where 1 <= it <= 12
 type Width = Int where 1 <= it <= 5
@@ -205,6 +205,105 @@ test "a large family that the count ran into is in every probe" {
   )
 
   for probe in found.probes { expect probe.tally.nodes.to_int() == 55_001 }
+}
+
+// The root is 0, and its leaves are numbered from 1.
+fn star_children(node: Int, leaves: Size) -> List<Int> {
+  if node == 0 { List.filled_by(leaves, at => at + 1) } else { [] }
+}
+
+// One of 10,000 leaves is a solution, and has nearly all of the cost.
+fn estimate_star(seed: Int, options: Options) -> Report {
+  var rng = random.new(seed)
+  estimate(
+    0,
+    node => star_children(node, 10_000),
+    edit rng,
+    is_solution: node => node == 7777,
+    cost: node => if node == 7777 { 1_000_000_000 } else { 1 },
+    options: options,
+  )
+}
+
+test "a rare leaf that the count listed is in every probe" {
+  found = estimate_star(each(0..5), Options {})
+  truth = tally_of(10_001, 1, 1_000_010_000)
+  expect found.total is :estimated(total) and whole(total) == truth
+  expect found.probes.all(probe => probe.tally == truth) and found.warnings.is_empty()
+  expect found.levels.size == 2 and found.levels[1].source == :probed(1000)
+  expect whole(found.levels[1].figures) == tally_of(10_000, 1, 1_000_009_999)
+}
+
+test "listed nodes below the depth limit add nothing" {
+  found = estimate_star(each(0..5), Options { depth_limit: 0 })
+  expect found.cut_off_count() == 1000 and found.levels.size == 1
+  expect found.probes.all(probe => probe.tally == tally_of(1, 0, 1))
+}
+
+test "a lone probe gets the credit for the listed nodes, and so dominates" {
+  found = estimate_star(1, Options { probes: 1 })
+  expect found.warnings.map(warning => warning.measure) == Measure.all
+}
+
+test "only the children of the unopened nodes are estimated" {
+  // The count lists 1's children and stops. A probe then opens 2 or 3, and counts it double.
+  families: List<List<Int>> = [[1, 2, 3], [4, 5], [6], [], [], [], []]
+  costs: List<Cost> = [1, 1, 1, 1, 100, 1, 5]
+  var rng = random.new(each(0..5))
+  found = estimate(
+    0,
+    node => families[node],
+    edit rng,
+    is_solution: node => node is 4 | 6,
+    cost: node => costs[node],
+    options: Options { exact_budget: 5 },
+  )
+
+  high = found.probes.count(probe => probe.tally == tally_of(8, 3, 115))
+  low = found.probes.count(probe => probe.tally == tally_of(6, 1, 105))
+
+  // That's four standard deviations.
+  expect high + low == 1000 and (high - 500).abs() < 64
+}
+
+test "probes go on below the listed nodes, as far as the limit allows" {
+  is_limited = each(false, true)
+  var rng = random.new(each(0..5))
+  found = estimate(
+    0,
+    node => match node {
+      0 => [1, 2]
+      1 | 2 => [3, 3, 3]
+      else => []
+    },
+    edit rng,
+    is_solution: node => node == 2,
+    cost: node => match node {
+      1 => 50
+      3 => 2
+      else => 1
+    },
+    options: Options { exact_budget: 2, depth_limit: if is_limited { 1 } else { 1000 } },
+  )
+
+  if is_limited {
+    expect found.cut_off_count() == 1000
+    expect found.probes.all(probe => probe.tally == tally_of(3, 1, 52))
+  } else {
+    expect found.total is :estimated(_)
+    expect found.probes.all(probe => probe.tally == tally_of(9, 1, 64))
+  }
+}
+
+test "a million listed leaves are each tallied once, and not by each probe" {
+  var rng = random.new(1), asked = 0
+  found = estimate(0, node => star_children(node, 1_000_000), edit rng, cost: node => {
+    asked += 1
+    max(node, 1)
+  })
+
+  expect found.probes.size == 1000 and asked == 1_000_001
+  expect found.probes.all(probe => probe.tally == tally_of(1_000_001, 0, 500_000_500_001))
 }
 
 // The ways to put some things in order. A node is how many of them are left.

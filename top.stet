@@ -102,7 +102,7 @@ pub fn count_top<Node: Owned + Copy, E>(
   Top { levels, frontier: none }
 }
 
-fn tally_each<Node>(nodes: [Node], facts: fn(Node) -> Facts) -> Tally {
+pub fn tally_each<Node>(nodes: [Node], facts: fn(Node) -> Facts) -> Tally {
   claim result.nodes.value() == nodes.size
   claim result.solutions.value() == nodes.count(node => facts(node).is_solution)
   claim result.cost.value() == nodes.sum(node => facts(node).cost)
