@@ -148,17 +148,65 @@ fn seen_within(model: Model, budget: Int) -> List<Int> {
   seen
 }
 
+fn is_at_least(figures: Figures, least: Tally) -> Bool {
+  Measure.all.all(measure => {
+    float(figures.get(measure)) >= F64(least.get(measure).to_int() else panic("it's small"))
+  })
+}
+
 test "no figure is below the nodes that the exact count saw" (sprouts: [Sprout], limit: Few) {
   model = Model(sprouts)
   depth_limit = limit - 1
   for exact_budget in 1..=min(model.size(), 12) {
-    seen = seen_within(model, exact_budget).map(node => model.depths[node])
-    covered = seen.count(depth => depth <= depth_limit)
+    seen = seen_within(model, exact_budget).filter(node => model.depths[node] <= depth_limit)
+    covered = model.tally(seen)
     found = model.estimate(Options { exact_budget, probes: 3, depth_limit }, exact_budget)
-    expect float(found.total_reached().nodes) >= F64(covered)
-    expect found.probes.all(probe => probe.tally.nodes.compare(Integer.from_int(covered)) >= 0)
-    for depth in seen.filter(depth => depth <= depth_limit) {
-      expect float(found.levels[depth].figures.nodes) >= F64(seen.count(other => other == depth))
+    expect is_at_least(found.total_reached(), covered)
+    for measure in Measure.all {
+      expect found.probes.all(probe => probe.tally.get(measure).compare(covered.get(measure)) >= 0)
+    }
+
+    for depth, row in seen.group_by(node => model.depths[node]) {
+      expect is_at_least(found.levels[depth].figures, model.tally(row))
+    }
+  }
+}
+
+test "if the count listed every node to the limit, each probe is true" (sprouts: [Sprout]) {
+  model = Model(sprouts)
+  for depth_limit in 0..=model.height() + 1 {
+    covered = model.nodes().filter(node => model.depths[node] <= depth_limit)
+
+    // The count goes over its budget by a family at most, so only these are likely to be enough.
+    for exact_budget in max(1, covered.size - 4)..=covered.size {
+      if seen_within(model, exact_budget).size < covered.size { continue }
+      found = model.estimate(Options { exact_budget, probes: 3, depth_limit }, exact_budget)
+      expect found.probes.all(probe => probe.tally == model.tally(covered))
+    }
+  }
+}
+
+test "a listed node is asked about once, unless it adds nothing" (sprouts: [Sprout], limit: Few) {
+  model = Model(sprouts)
+  depth_limit = limit - 1
+  for exact_budget in 1..min(model.size(), 12) {
+    var rng = random.new(1), asked = List.filled(model.size(), 0)
+    _ = estimate(
+      0,
+      node => model.children(node),
+      edit rng,
+      is_solution: node => {
+        asked[node] += 1
+        false
+      },
+      options: Options { exact_budget, probes: 3, depth_limit },
+    )
+
+    seen = seen_within(model, exact_budget)
+    unfinished = model.depths[seen[seen.size - 1]]
+    for node in seen {
+      is_left_out = model.depths[node] == unfinished and unfinished > depth_limit
+      expect asked[node] == if is_left_out { 0 } else { 1 }
     }
   }
 }
