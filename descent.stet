@@ -26,6 +26,12 @@ pub spec fn Start.is_in(self, root: Node, children: fn(Node) -> List<Node>) -> B
     and are_groups_of(@unopened, @frontier.unopened)
 }
 
+pub spec fn Start.has_true_tally(self, facts: fn(Node) -> Facts) -> Bool {
+  every measure: Measure {
+    @listed_tally.get(measure).value() == true_amount(@frontier.listed, measure, facts)
+  }
+}
+
 // What a probe estimates for each depth that it reached, from the start's depth on.
 pub data Descent { levels: List<Tally>, is_cut_off: Bool }
 
@@ -36,6 +42,7 @@ pub fn Start.new(
   category: fn(Node) -> Category,
 ) -> Start<Node, Category> {
   claim result.depth == depth and identical(result.frontier, old frontier)
+  claim identical(result.listed_tally, old listed_tally)
   claim are_groups_of(result.listed, old frontier.listed)
   claim are_groups_of(result.unopened, old frontier.unopened)
 
@@ -71,15 +78,29 @@ pub fn Start.descend<Node: Owned + Copy, Category: Key + Owned + Copy, E>(
       and has_leaf(row_at(root, children, @depth + result.levels.size - 1), children)
   }
 
-  // It includes all of the nodes that the exact count listed.
+  // It includes the tally of the nodes that the exact count listed.
   claim if succeeds and @is_in(root, children) and @depth <= depth_limit {
-    added(result.levels, :nodes) >= @frontier.listed.size
+    every measure: Measure {
+      added(result.levels, measure) >= @listed_tally.get(measure).value()
+    }
+  }
+
+  // It adds nothing to that, if there are no other nodes from there down to the limit.
+  claim if succeeds
+      and @is_in(root, children)
+      and @depth <= depth_limit
+      and @frontier.unopened.flat_map(children).size == 0
+      and (@depth == depth_limit or row_at(root, children, @depth + 1).size == 0) {
+    every measure: Measure {
+      added(result.levels, measure) == @listed_tally.get(measure).value()
+    }
   }
 
   // With uniform branching, it gives the truth for any measure that's uniform too.
   claim if succeeds
       and @is_in(root, children)
       and @depth <= depth_limit
+      and @has_true_tally(facts)
       and branches_uniformly(root, children, depth_limit) {
     every measure: Measure {
       if is_uniform(root, children, depth_limit, node => share_of(facts(node), measure)) {
@@ -103,9 +124,15 @@ pub fn Start.descend<Node: Owned + Copy, Category: Key + Owned + Copy, E>(
       levels.size > 0 and has_leaf(row_at(root, children, @depth + levels.size - 1), children)
     }
 
-    invariant if @is_in(root, children) {
-      @frontier.listed.size
-        <= if levels.is_empty() { generation.weight() } else { added(levels, :nodes) }
+    invariant levels.is_empty()
+      or every measure: Measure { added(levels, measure) >= @listed_tally.get(measure).value() }
+
+    invariant if levels.size == 1 and unlisted.members.is_empty() {
+      every measure: Measure { added(levels, measure) == @listed_tally.get(measure).value() }
+    }
+
+    invariant if @is_in(root, children) and levels.size > 1 {
+      row_at(root, children, @depth + 1).size > 0
     }
 
     invariant if @is_in(root, children)
@@ -114,7 +141,9 @@ pub fn Start.descend<Node: Owned + Copy, Category: Key + Owned + Copy, E>(
       generation.weight() == row_at(root, children, @depth + levels.size).size
     }
 
-    invariant if @is_in(root, children) and branches_uniformly(root, children, depth_limit) {
+    invariant if @is_in(root, children)
+        and @has_true_tally(facts)
+        and branches_uniformly(root, children, depth_limit) {
       every measure: Measure {
         if is_uniform(root, children, depth_limit, node => share_of(facts(node), measure)) {
           true_amount(nodes_above(root, children, @depth), measure, facts) + added(levels, measure)
@@ -123,28 +152,35 @@ pub fn Start.descend<Node: Owned + Copy, Category: Key + Owned + Copy, E>(
       }
     }
 
+    level = if levels.is_empty() {
+      @first_tally(root, children, unlisted, facts)
+    } else {
+      generation.tally(facts)
+    }
+
+    proof if @is_in(root, children) {
+      generation.needs_nodes(row_at(root, children, @depth + levels.size))
+    }
+
     proof if @is_in(root, children) and branches_uniformly(root, children, depth_limit) {
       row = row_at(root, children, @depth + levels.size)
       if @depth + levels.size < depth_limit { generation.has_true_families(row, children) }
       prove every measure: Measure {
-        if is_uniform(root, children, depth_limit, node => share_of(facts(node), measure)) {
-          generation.weighted_sum(node => share_of(facts(node), measure))
-            == true_amount(row, measure, facts)
+        if @has_true_tally(facts)
+            and is_uniform(root, children, depth_limit, node => share_of(facts(node), measure)) {
+          level.get(measure).value() == true_amount(row, measure, facts)
         }
       } by {
-        generation.has_true_amount(row, measure, facts)
+        if levels.is_empty() {
+          prove is_same_for_all(row_at(root, children, @depth - 1), node => children(node).size)
+          prove is_same_for_all(row, node => share_of(facts(node), measure))
+        } else {
+          generation.has_true_amount(row, measure, facts)
+        }
       }
     }
 
-    // The listed nodes are tallied already, so only the rest of their depth is estimated.
-    levels.push(
-      if levels.is_empty() {
-        @listed_tally.plus(unlisted.tally(facts))
-      } else {
-        generation.tally(facts)
-      }
-    )
-
+    levels.push(level)
     spec parents = generation
     generation = generation.next(children, category, edit dice)
     proof if @is_in(root, children) {
@@ -153,6 +189,7 @@ pub fn Start.descend<Node: Owned + Copy, Category: Key + Owned + Copy, E>(
   }
 
   proof if @is_in(root, children) {
+    unlisted.needs_nodes(@frontier.unopened.flat_map(children))
     generation.needs_nodes(row_at(root, children, @depth + levels.size))
     if row_at(root, children, @depth + levels.size).size == 0 {
       ends_at(root, children, @depth + levels.size, depth_limit + 1)
@@ -201,6 +238,44 @@ fn Start.sample_unlisted<Node: Owned + Copy, Category: Key + Owned + Copy, E>(
   }
 
   unlisted
+}
+
+// The listed nodes are tallied already, so only the rest of their depth is estimated.
+fn Start.first_tally<Node: Owned + Copy, Category: Key + Owned + Copy, E>(
+  self,
+  root: ProofOnly<Node>,
+  children: fn(Node) -> List<Node> fails E,
+  unlisted: Generation<Node, Category>,
+  facts: fn(Node) -> Facts,
+) -> Tally {
+  claim every measure: Measure {
+    result.get(measure).value() >= @listed_tally.get(measure).value()
+  }
+
+  claim if unlisted.members.is_empty() {
+    every measure: Measure {
+      result.get(measure).value() == @listed_tally.get(measure).value()
+    }
+  }
+
+  // Where the nodes are alike, the listed ones and the sample make up the whole depth.
+  claim every measure: Measure {
+    if @is_in(root, children)
+        and @has_true_tally(facts)
+        and @is_sampled_by(unlisted, root, children)
+        and is_same_for_all(row_at(root, children, @depth - 1), node => children(node).size)
+        and is_same_for_all(
+          row_at(root, children, @depth),
+          node => share_of(facts(node), measure),
+        ) {
+      result.get(measure).value() == true_amount(row_at(root, children, @depth), measure, facts)
+    }
+  } by {
+    @frontier.splits_row(root, children, @depth)
+    unlisted.has_true_amount(@frontier.unopened.flat_map(children), measure, facts)
+  }
+
+  @listed_tally.plus(unlisted.tally(facts))
 }
 
 // The listed nodes join every probe, so that it can go on below them too.

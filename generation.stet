@@ -134,8 +134,10 @@ pub fn Generation.next<Node: Owned + Copy, Category: Key + Owned + Copy, E>(
 
 pub fn Generation.tally(self, facts: fn(Node) -> Facts) -> Tally {
   claim result.nodes.value() == @weight()
-  claim result.solutions.value() == @weighted_sum(node => share_of(facts(node), :solutions))
-  claim result.cost.value() == @weighted_sum(node => share_of(facts(node), :cost))
+  claim every measure: Measure { result.get(measure).value() >= 0 }
+  claim every measure: Measure {
+    result.get(measure).value() == @weighted_sum(node => share_of(facts(node), measure))
+  }
 
   var tally = Tally.zero()
   for _, member in @members { tally.count(facts(member.node), member.weight) }

@@ -13,7 +13,9 @@ import ./report
 import ./survey { Survey, exact_report }
 import ./tally { Facts }
 import ./top { count_top, tally_each }
-import ./truth { branches_uniformly, covers_seen, fits, nodes_above, row_at }
+import ./truth {
+  branches_uniformly, covers, covers_seen, fits, is_tally_of, nodes_above, row_at, sees_all,
+}
 
 pub type Amount = amount.Amount
 pub type Cost = tally.Cost
@@ -122,17 +124,19 @@ pub fn estimate<Node: Owned + Copy, Category: Key + Owned + Copy, E>(
 
   claim if succeeds { result.warns_truly() }
 
-  // No probe gives fewer nodes than the exact count saw.
+  // No probe gives fewer nodes, fewer solutions or less cost than the exact count saw.
   claim if succeeds {
     every probe in result.probes {
       covers_seen(
-        probe.tally.nodes.value(),
-        root,
-        children,
-        options.exact_budget,
-        options.depth_limit,
+        probe.tally, root, children, is_solution, cost, options.exact_budget, options.depth_limit,
       )
     }
+  }
+
+  // If it saw every node down to the limit, every probe is right.
+  claim if succeeds and sees_all(root, children, options.exact_budget, options.depth_limit) {
+    covered = nodes_above(root, children, options.depth_limit + 1)
+    every probe in result.probes { is_tally_of(probe.tally, covered, is_solution, cost) }
   }
 
   exact_budget = options.exact_budget
@@ -161,7 +165,13 @@ pub fn estimate<Node: Owned + Copy, Category: Key + Owned + Copy, E>(
     invariant every probe in results.probes { probe.ends_truly(root, children, depth_limit) }
 
     invariant every probe in results.probes {
-      covers_seen(probe.tally.nodes.value(), root, children, exact_budget, depth_limit)
+      covers_seen(probe.tally, root, children, is_solution, cost, exact_budget, depth_limit)
+    }
+
+    invariant if sees_all(root, children, exact_budget, depth_limit) {
+      every probe in results.probes {
+        is_tally_of(probe.tally, nodes_above(root, children, depth_limit + 1), is_solution, cost)
+      }
     }
 
     invariant if branches_uniformly(root, children, depth_limit) {
@@ -187,13 +197,16 @@ pub fn estimate<Node: Owned + Copy, Category: Key + Owned + Copy, E>(
     }
 
     proof start.frontier.bounds_seen(
-      root,
-      children,
-      top.levels.size,
-      exact_budget,
-      depth_limit,
-      latest.tally.nodes.value(),
+      root, children, is_solution, cost, top.levels.size, exact_budget, depth_limit, latest.tally,
     )
+
+    prove if sees_all(root, children, exact_budget, depth_limit) {
+      is_tally_of(latest.tally, nodes_above(root, children, depth_limit + 1), is_solution, cost)
+    } by {
+      if top.levels.size <= depth_limit {
+        start.frontier.leaves_nothing(root, children, top.levels.size, exact_budget, depth_limit)
+      }
+    }
   }
 
   results.report()

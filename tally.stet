@@ -33,6 +33,10 @@ internal fn Tally.count(edit self, facts: Facts, weight: Integer) {
 }
 
 internal fn Tally.plus(self, other: Tally) -> Tally {
+  claim every measure: Measure {
+    result.get(measure).value() == @get(measure).value() + other.get(measure).value()
+  }
+
   Tally {
     nodes: @nodes.add(other.nodes),
     solutions: @solutions.add(other.solutions),

@@ -1,9 +1,10 @@
 // Counts the top of a tree exactly, one depth at a time, until the tree or the budget runs out.
 import big { Integer }
-import ./tally { Facts, Measure, Tally, added }
+import ./tally { Cost, Facts, Measure, Tally, added }
 import ./truth {
-  are_true, covers_seen, deeper_has_more, ends_at, fits, nodes_above, opening_more_sees_more,
-  row_at, seen_after, true_amount, true_levels_add_up,
+  are_true, covers, covers_prefix, covers_seen, deeper_has_more, ends_at, families_add_up, fits,
+  nodes_above, opening_more_sees_more, row_at, seen_after, sees_all, true_amount,
+  true_levels_add_up,
 }
 
 part proofs/top

@@ -1,6 +1,6 @@
 // What's true of the caller's tree, for the claims to compare a report with. None of it ever runs,
 // and it shares nothing with the code that it judges.
-import ./tally { Facts, Measure, Tally, added }
+import ./tally { Cost, Facts, Measure, Tally, added }
 
 part proofs/truth
 
@@ -28,36 +28,74 @@ pub spec fn fits<Node: Exact>(root: Node, children: fn(Node) -> List<Node>, budg
   every depth: Int { nodes_above(root, children, depth).size <= budget }
 }
 
-// How many nodes a breadth-first search has seen, once it has listed the children of the first
+// The nodes that a breadth-first search has seen, once it has listed the children of the first
 // `opened` nodes at this depth.
 pub spec fn seen_after<Node: Exact>(
   root: Node,
   children: fn(Node) -> List<Node>,
   depth: Int,
   opened: Int,
-) -> Int {
+) -> List<Node> {
   require 0 <= opened <= row_at(root, children, depth).size
 
-  nodes_above(root, children, depth + 1).size
-    + row_at(root, children, depth)[..opened].flat_map(children).size
+  nodes_above(root, children, depth + 1)
+    + row_at(root, children, depth)[..opened].flat_map(children)
 }
 
 // The exact count opens one more node whenever it's still within its budget. This is at least as
-// many nodes as it sees that way, down to the limit.
+// much as there is in the nodes that it sees that way, down to the limit.
 pub spec fn covers_seen<Node: Exact>(
-  nodes: Int,
+  tally: Tally,
+  root: Node,
+  children: fn(Node) -> List<Node>,
+  is_solution: fn(Node) -> Bool,
+  cost: fn(Node) -> Cost,
+  budget: Int,
+  limit: Int,
+) -> Bool {
+  covers(tally, [root], is_solution, cost) and every depth in 0..limit {
+    every at in 0..row_at(root, children, depth).size {
+      if seen_after(root, children, depth, at).size <= budget {
+        covers(tally, seen_after(root, children, depth, at + 1), is_solution, cost)
+      }
+    }
+  }
+}
+
+// The exact count sees every node down to the limit, since it opens each parent above there.
+pub spec fn sees_all<Node: Exact>(
   root: Node,
   children: fn(Node) -> List<Node>,
   budget: Int,
   limit: Int,
 ) -> Bool {
-  nodes >= 1 and every depth in 0..limit {
-    every at in 0..row_at(root, children, depth).size {
-      if seen_after(root, children, depth, at) <= budget {
-        nodes >= seen_after(root, children, depth, at + 1)
-      }
+  every depth in 0..limit {
+    every at, node in row_at(root, children, depth) {
+      children(node).size == 0 or seen_after(root, children, depth, at).size <= budget
     }
   }
+}
+
+pub spec fn covers<Node: Exact>(
+  tally: Tally,
+  nodes: [Node],
+  is_solution: fn(Node) -> Bool,
+  cost: fn(Node) -> Cost,
+) -> Bool {
+  tally.nodes.value() >= nodes.size
+    and tally.solutions.value() >= nodes.count(is_solution)
+    and tally.cost.value() >= nodes.sum(cost)
+}
+
+pub spec fn is_tally_of<Node: Exact>(
+  tally: Tally,
+  nodes: [Node],
+  is_solution: fn(Node) -> Bool,
+  cost: fn(Node) -> Cost,
+) -> Bool {
+  tally.nodes.value() == nodes.size
+    and tally.solutions.value() == nodes.count(is_solution)
+    and tally.cost.value() == nodes.sum(cost)
 }
 
 pub spec fn has_leaf<Node: Exact>(nodes: [Node], children: fn(Node) -> List<Node>) -> Bool {

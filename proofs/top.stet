@@ -7,45 +7,116 @@ pub proof fn Frontier.splits_row(self, root: Node, children: fn(Node) -> List<No
   claim identical(row_at(root, children, depth), @listed + @unopened.flat_map(children))
 }
 
+// The nodes that the count saw down to the limit, if it stopped while listing the depth `stop`.
+pub spec fn Frontier.seen(
+  self,
+  root: Node,
+  children: fn(Node) -> List<Node>,
+  stop: Int,
+  limit: Int,
+) -> List<Node> {
+  if stop > limit { return nodes_above(root, children, limit + 1) }
+  nodes_above(root, children, stop) + @listed
+}
+
+// The count was over its budget before it came to any node that it didn't open.
+proof fn Frontier.bounds_opened(
+  self,
+  root: Node,
+  children: fn(Node) -> List<Node>,
+  stop: Int,
+  budget: Int,
+  depth: Int,
+  at: Int,
+) {
+  require @is_at(root, children, stop), depth >= 0, 0 <= at < row_at(root, children, depth).size
+  require nodes_above(root, children, stop).size + @listed.size > budget
+
+  spec opened = row_at(root, children, stop - 1).size - @unopened.size
+
+  claim if seen_after(root, children, depth, at).size <= budget {
+    depth + 1 < stop or (depth + 1 == stop and at < opened)
+  }
+
+  if depth + 1 > stop {
+    @splits_row(root, children, stop)
+    deeper_has_more(root, children, stop + 1, depth + 1)
+  } else if depth + 1 == stop and at >= opened {
+    opening_more_sees_more(root, children, depth, opened, at)
+  }
+}
+
 // The counted depths and the listed nodes are all that the count saw.
 pub proof fn Frontier.bounds_seen(
+  self,
+  root: Node,
+  children: fn(Node) -> List<Node>,
+  is_solution: fn(Node) -> Bool,
+  cost: fn(Node) -> Cost,
+  stop: Int,
+  budget: Int,
+  limit: Int,
+  tally: Tally,
+) {
+  require @is_at(root, children, stop), limit >= 0
+  require nodes_above(root, children, stop).size + @listed.size > budget
+  require covers(tally, @seen(root, children, stop, limit), is_solution, cost)
+
+  claim covers_seen(tally, root, children, is_solution, cost, budget, limit)
+
+  seen = @seen(root, children, stop, limit)
+  opened = row_at(root, children, stop - 1).size - @unopened.size
+  deeper_has_more(root, children, 1, min(stop, limit + 1))
+  covers_prefix(tally, [root], seen, is_solution, cost)
+  prove every depth in 0..limit {
+    every at in 0..row_at(root, children, depth).size {
+      if seen_after(root, children, depth, at).size <= budget {
+        covers(tally, seen_after(root, children, depth, at + 1), is_solution, cost)
+      }
+    }
+  } by {
+    @bounds_opened(root, children, stop, budget, depth, at)
+    if depth + 1 < stop {
+      opening_more_sees_more(root, children, depth, at, at + 1)
+      deeper_has_more(root, children, depth + 2, min(stop, limit + 1))
+    } else {
+      opening_more_sees_more(root, children, depth, at + 1, opened)
+    }
+
+    covers_prefix(tally, seen_after(root, children, depth, at + 1), seen, is_solution, cost)
+  }
+}
+
+// If the count saw every node down to the limit, there's nothing left for a probe to estimate.
+pub proof fn Frontier.leaves_nothing(
   self,
   root: Node,
   children: fn(Node) -> List<Node>,
   stop: Int,
   budget: Int,
   limit: Int,
-  nodes: Int,
 ) {
-  require @is_at(root, children, stop), limit >= 0
+  require @is_at(root, children, stop), stop <= limit, sees_all(root, children, budget, limit)
   require nodes_above(root, children, stop).size + @listed.size > budget
-  require if stop <= limit {
-    nodes >= nodes_above(root, children, stop).size + @listed.size
-  } else {
-    nodes >= nodes_above(root, children, limit + 1).size
-  }
 
-  claim covers_seen(nodes, root, children, budget, limit)
+  claim @unopened.flat_map(children).size == 0
+  claim stop == limit or row_at(root, children, stop + 1).size == 0
+  claim identical(@seen(root, children, stop, limit), nodes_above(root, children, limit + 1))
 
   opened = row_at(root, children, stop - 1).size - @unopened.size
-  deeper_has_more(root, children, 1, min(stop, limit + 1))
-  prove every depth in 0..limit {
-    every at in 0..row_at(root, children, depth).size {
-      if seen_after(root, children, depth, at) <= budget {
-        nodes >= seen_after(root, children, depth, at + 1)
-      }
+  prove every at in 0..@unopened.size { children(@unopened[at]).size == 0 } by {
+    @bounds_opened(root, children, stop, budget, stop - 1, opened + at)
+  }
+
+  families_add_up(@unopened, children)
+  @splits_row(root, children, stop)
+  if stop < limit {
+    row = row_at(root, children, stop)
+    prove every at in 0..row.size { children(row[at]).size == 0 } by {
+      @bounds_opened(root, children, stop, budget, stop, at)
     }
-  } by {
-    if depth + 1 < stop {
-      opening_more_sees_more(root, children, depth, at, at + 1)
-      deeper_has_more(root, children, depth + 2, min(stop, limit + 1))
-    } else if depth + 1 > stop {
-      @splits_row(root, children, stop)
-      deeper_has_more(root, children, stop + 1, depth + 1)
-    } else if at < opened {
-      opening_more_sees_more(root, children, depth, at + 1, opened)
-    } else {
-      opening_more_sees_more(root, children, depth, opened, at)
-    }
+
+    families_add_up(row, children)
+    ends_at(root, children, stop + 1, limit + 1)
   }
 }

@@ -22,6 +22,24 @@ pub proof fn families_add_up<Node: Exact>(nodes: [Node], children: fn(Node) -> L
   claim nodes.sum(node => children(node).size) == nodes.flat_map(children).size
 }
 
+pub spec fn is_prefix<Node: Exact>(first: [Node], all: [Node]) -> Bool {
+  first.size <= all.size and identical(first, all[..first.size])
+}
+
+pub proof fn covers_prefix<Node: Exact>(
+  tally: Tally,
+  first: [Node],
+  all: [Node],
+  is_solution: fn(Node) -> Bool,
+  cost: fn(Node) -> Cost,
+) {
+  require is_prefix(first, all), covers(tally, all, is_solution, cost)
+
+  claim covers(tally, first, is_solution, cost)
+
+  prove identical(all, first + all[first.size..])
+}
+
 pub proof fn deeper_has_more<Node: Exact>(
   root: Node,
   children: fn(Node) -> List<Node>,
@@ -30,7 +48,7 @@ pub proof fn deeper_has_more<Node: Exact>(
 ) {
   require a <= b
 
-  claim nodes_above(root, children, a).size <= nodes_above(root, children, b).size
+  claim is_prefix(nodes_above(root, children, a), nodes_above(root, children, b))
 }
 
 pub proof fn opening_more_sees_more<Node: Exact>(
@@ -42,10 +60,11 @@ pub proof fn opening_more_sees_more<Node: Exact>(
 ) {
   require depth >= 0, 0 <= a <= b <= row_at(root, children, depth).size
 
-  claim seen_after(root, children, depth, a) <= seen_after(root, children, depth, b)
-  claim seen_after(root, children, depth, b) <= nodes_above(root, children, depth + 2).size
+  claim is_prefix(seen_after(root, children, depth, a), seen_after(root, children, depth, b))
+  claim is_prefix(seen_after(root, children, depth, b), nodes_above(root, children, depth + 2))
 
   row = row_at(root, children, depth)
+  flat_map_join(row[..a], row[a..b], children)
   flat_map_join(row[..b], row[b..], children)
 }
 
