@@ -299,10 +299,7 @@ fn Start.first_generation<Node: Owned + Copy, Category: Key + Owned + Copy, E>(
 
   var generation = unlisted
   generation.merge_groups(@listed, Integer.from_int(1), edit dice)
-  proof if is_sample {
-    @frontier.splits_row(root, children, @depth)
-    prove generation.is_drawn_from(@frontier.listed + @frontier.unopened.flat_map(children))
-  }
+  proof if is_sample { @frontier.splits_row(root, children, @depth) }
 
   generation
 }

@@ -2,9 +2,8 @@
 import big { Integer }
 import ./tally { Cost, Facts, Measure, Tally, added }
 import ./truth {
-  are_true, covers, covers_prefix, covers_seen, deeper_has_more, ends_at, families_add_up, fits,
-  nodes_above, opening_more_sees_more, row_at, seen_after, sees_all, true_amount,
-  true_levels_add_up,
+  are_true, covers, covers_prefix, covers_seen, deeper_has_more, ends_at, fits, nodes_above,
+  opening_more_sees_more, row_at, seen_after, sees_all, true_amount, true_levels_add_up,
 }
 
 part proofs/top

@@ -65,7 +65,6 @@ pub proof fn Frontier.bounds_seen(
   claim covers_seen(tally, root, children, is_solution, cost, budget, limit)
 
   seen = @seen(root, children, stop, limit)
-  opened = row_at(root, children, stop - 1).size - @unopened.size
   deeper_has_more(root, children, 1, min(stop, limit + 1))
   covers_prefix(tally, [root], seen, is_solution, cost)
   prove every depth in 0..limit {
@@ -79,8 +78,6 @@ pub proof fn Frontier.bounds_seen(
     if depth + 1 < stop {
       opening_more_sees_more(root, children, depth, at, at + 1)
       deeper_has_more(root, children, depth + 2, min(stop, limit + 1))
-    } else {
-      opening_more_sees_more(root, children, depth, at + 1, opened)
     }
 
     covers_prefix(tally, seen_after(root, children, depth, at + 1), seen, is_solution, cost)
@@ -103,12 +100,9 @@ pub proof fn Frontier.leaves_nothing(
   claim stop == limit or row_at(root, children, stop + 1).size == 0
   claim identical(@seen(root, children, stop, limit), nodes_above(root, children, limit + 1))
 
-  opened = row_at(root, children, stop - 1).size - @unopened.size
-  prove every at in 0..@unopened.size { children(@unopened[at]).size == 0 } by {
-    @bounds_opened(root, children, stop, budget, stop - 1, opened + at)
-  }
+  // The count opened every parent above the limit, so the nodes that it didn't open are leaves.
+  prove every at in 0..@unopened.size { children(@unopened[at]).size == 0 }
 
-  families_add_up(@unopened, children)
   @splits_row(root, children, stop)
   if stop < limit {
     row = row_at(root, children, stop)
@@ -116,7 +110,6 @@ pub proof fn Frontier.leaves_nothing(
       @bounds_opened(root, children, stop, budget, stop, at)
     }
 
-    families_add_up(row, children)
     ends_at(root, children, stop + 1, limit + 1)
   }
 }

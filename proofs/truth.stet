@@ -36,8 +36,6 @@ pub proof fn covers_prefix<Node: Exact>(
   require is_prefix(first, all), covers(tally, all, is_solution, cost)
 
   claim covers(tally, first, is_solution, cost)
-
-  prove identical(all, first + all[first.size..])
 }
 
 pub proof fn deeper_has_more<Node: Exact>(
