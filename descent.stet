@@ -112,6 +112,12 @@ pub fn Start.descend<Node: Owned + Copy, Category: Key + Owned + Copy, E>(
   }
 
   unlisted = @sample_unlisted(root, children, category, edit dice)
+  first_level = if @depth <= depth_limit {
+    @first_tally(root, children, unlisted, facts)
+  } else {
+    Tally.zero()
+  }
+
   var generation = @first_generation(root, children, unlisted, edit dice)
   var levels = List<Tally>()
   while not generation.members.is_empty() and @depth + levels.size <= depth_limit {
@@ -125,10 +131,10 @@ pub fn Start.descend<Node: Owned + Copy, Category: Key + Owned + Copy, E>(
     }
 
     invariant levels.is_empty()
-      or every measure: Measure { added(levels, measure) >= @listed_tally.get(measure).value() }
+      or every measure: Measure { added(levels, measure) >= first_level.get(measure).value() }
 
-    invariant if levels.size == 1 and unlisted.members.is_empty() {
-      every measure: Measure { added(levels, measure) == @listed_tally.get(measure).value() }
+    invariant if levels.size == 1 {
+      every measure: Measure { added(levels, measure) == first_level.get(measure).value() }
     }
 
     invariant if @is_in(root, children) and levels.size > 1 {
@@ -152,12 +158,7 @@ pub fn Start.descend<Node: Owned + Copy, Category: Key + Owned + Copy, E>(
       }
     }
 
-    level = if levels.is_empty() {
-      @first_tally(root, children, unlisted, facts)
-    } else {
-      generation.tally(facts)
-    }
-
+    level = if levels.is_empty() { first_level } else { generation.tally(facts) }
     proof if @is_in(root, children) {
       generation.needs_nodes(row_at(root, children, @depth + levels.size))
     }
@@ -189,7 +190,6 @@ pub fn Start.descend<Node: Owned + Copy, Category: Key + Owned + Copy, E>(
   }
 
   proof if @is_in(root, children) {
-    unlisted.needs_nodes(@frontier.unopened.flat_map(children))
     generation.needs_nodes(row_at(root, children, @depth + levels.size))
     if row_at(root, children, @depth + levels.size).size == 0 {
       ends_at(root, children, @depth + levels.size, depth_limit + 1)
@@ -252,7 +252,8 @@ fn Start.first_tally<Node: Owned + Copy, Category: Key + Owned + Copy, E>(
     result.get(measure).value() >= @listed_tally.get(measure).value()
   }
 
-  claim if unlisted.members.is_empty() {
+  claim if @is_sampled_by(unlisted, root, children)
+      and @frontier.unopened.flat_map(children).size == 0 {
     every measure: Measure {
       result.get(measure).value() == @listed_tally.get(measure).value()
     }
@@ -283,10 +284,10 @@ fn Start.first_generation<Node: Owned + Copy, Category: Key + Owned + Copy, E>(
   self,
   root: ProofOnly<Node>,
   children: fn(Node) -> List<Node> fails E,
-  unlisted: Generation<Node, Category>,
+  take unlisted: Generation<Node, Category>,
   edit dice: any Dice,
 ) -> Generation<Node, Category> {
-  spec is_sample = @is_in(root, children) and @is_sampled_by(unlisted, root, children)
+  spec is_sample = @is_in(root, children) and @is_sampled_by(old unlisted, root, children)
 
   claim if is_sample {
     not result.members.is_empty() and result.is_drawn_from(row_at(root, children, @depth))
