@@ -30,6 +30,7 @@ fn run(name: Str, width: Size, kinds: Int, options: Options) {
 fn main() {
   run("the defaults, all the way to the depth limit", 3, 1, Options {})
   run("a budget of 10 million", 2, 1, Options { exact_budget: 10_000_000, depth_limit: 22 })
+  run("10 million listed leaves", 10_000_000, 1, Options { depth_limit: 1 })
   run("100,000 probes", 3, 1, Options { probes: 100_000, depth_limit: 30 })
   run("20,000 depths", 2, 1, Options { probes: 10, depth_limit: 20_000 })
   run("100,000 children each", 100_000, 1, Options { probes: 10, depth_limit: 10 })
