@@ -72,6 +72,8 @@ The depth limit bounds the estimate, and not the nodes that your functions are g
 
 Each figure is an `Amount`, an exact fraction that can't overflow. Print it, or call `rounded()` for a `big.Integer` or `to_float()` for an optional F64.
 
+In a tree that's over the budget, the exact count stops while it's listing some depth. The nodes that it listed there are tallied exactly, once, and every probe includes their true figures, unless that depth is below the limit. Only the rest of the depth is estimated, and probes go on below both parts. That depth still says that it was probed, and the total is never `:exact`, even if the listed nodes turn out to be all that there is.
+
 Probes know nothing of a subtree that all of them miss. If rare branches hold most of your tree, the estimate is usually too low, and may come with a small error and no warning. Give such branches a category of their own. For the same reason, an estimate of 0 solutions doesn't mean that there are none, and `:estimated` doesn't mean that the tree ends above the depth limit, or at all.
 
 ## What's proved, and what's tested
@@ -83,8 +85,9 @@ Proved:
 - With uniform branching, every probe gives the true node count down to the depth limit. It gives the true cost too if the nodes at each depth all cost the same, and likewise for solutions.
 - A probe is marked as cut off only at the depth limit, and only if the tree goes on below it. Any other probe ends at a depth that has a leaf. The total is labeled `:cut_off` exactly when a probe is marked, and there's no level below the limit unless the report is exact.
 - An estimate has all the probes that you asked for, and its total is the exact mean of theirs. `rounded()` gives the nearest whole number.
-- No probe gives fewer nodes than the exact count saw down to the depth limit, so neither does their mean.
-- Nodes, solutions and cost each get a warning exactly when one probe supplies more than half of the total, with no credit for the depths that were counted. The warning names that probe.
+- No probe gives fewer nodes, fewer solutions or less cost than there is in the nodes that the exact count listed down to the depth limit, so neither does their mean.
+- If the exact count listed every node down to the depth limit, every probe gives their true nodes, solutions and cost.
+- Nodes, solutions and cost each get a warning exactly when one probe supplies more than half of the total, with no credit for the depths that were counted in full. The warning names that probe.
 - Inside a probe, merging adds a node's whole weight to its category, and leaves the other categories alone. A step down gives a total weight of each parent's weight times its number of children.
 
 Where the proofs stop:
@@ -95,7 +98,8 @@ Only tested:
 - Estimates are right on average. On generated trees of ten nodes, a test goes through every outcome of a probe's random choices, and another shows that `estimate` reports the mean of those same probes. The choices' odds are tested by sampling.
 - Your categories reach the probes, and so do costs and solutions that vary within a depth. With a category for each node, every figure has to match a plain count.
 - A probe is marked as cut off whenever the limit shortened it, even if the tree has a leaf at that depth too.
-- The figures for the depths that were probed, and that the levels add up to the total.
+- The figures for the depths that were probed, including that the listed nodes are shown at their own depth, and that the levels add up to the total.
+- The listed nodes are tallied once for an estimate, and not by each probe.
 - A seed repeats its report, and a failure in `children` is passed on.
 - A warning's share, the standard errors, `to_float()` and the text.
 
