@@ -106,6 +106,8 @@ pub proof fn Frontier.leaves_nothing(
   @splits_row(root, children, stop)
   if stop < limit {
     row = row_at(root, children, stop)
+
+    // The count opened none of the listed nodes, so they have to be leaves too.
     prove every at in 0..row.size { children(row[at]).size == 0 } by {
       @bounds_opened(root, children, stop, budget, stop, at)
     }
