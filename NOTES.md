@@ -1,16 +1,22 @@
 # Notes
 
 ## Open questions about the spec
-None.
+- Is it all right that an open estimate is given your functions again with each call that probes? Stet can't keep a closure, and a function that it can keep couldn't cancel by the clock or count its calls. So those calls take all four, with no defaults, and the generator. Nothing checks that they describe the tree that was opened.
+- Should an allowance that's too small be refused for a tree that fits the budget? The ticket says both that it's refused and that an exact count meets any target. It's refused, as an option out of range is for any tree.
 
 ## Rules that must always hold
 1. If my tree fits the budget, I get its exact size, labeled exact. Nothing else is labeled exact.
 2. If every node at a depth has as many children as the others there, each probe gives the true node count, however large.
 3. The estimates are right on average, whatever categories I choose. Merging branches neither loses weight nor invents it.
-4. If a probe was cut off, I'm told, and the estimate has nothing from below the depth limit.
+4. If a probe was cut off, even a trial's, I'm told, and the estimate has nothing from below the depth limit.
 5. If one probe supplies most of an estimate, I'm warned.
 6. I'm never told that my tree has fewer nodes, fewer solutions or less cost than there is in the nodes that the exact count listed, at the depths that the estimate covers. That goes for each probe too.
 7. If the exact count listed every node down to the depth limit, every probe gives their true nodes, solutions and cost.
+8. Adding probes in several lots gives the same report as asking for them all in a single call, with the same seed, however often I read it in between.
+9. Asking for a target leaves my estimate right on average, whether it's met or missed.
+10. A request never sends more probes than its allowance.
+
+Rules 1 to 7 hold for an open estimate's reports, and a trial's, as they do for a single call's.
 
 ## Other rules
 - The same tree, options and seed give the same report.
@@ -25,3 +31,8 @@ None.
 - An estimate can be less than the number of nodes that the probes saw between them, since rule 3 needs the plain average.
 - A probe that ends above a depth counts as 0 in that depth's average.
 - An amount of 10^12 or more is printed to three significant digits, even if it's exact. `rounded()` has all of its digits.
+- A request for a target always runs a new trial, even if the estimate is on target already. The trial's report has only its own probes, and no label from an earlier trial.
+- If a request fails during its trial, the estimate gains no probes. If it fails later, the estimate keeps those that had finished. Either way, the trial's report is lost.
+- A report's text says that a trial's probe was cut off whether or not any of its own were. `cut_off_count()` counts only its own.
+- A target's standard error has no upper limit. It's compared with the number that `relative_error` gives, and not with the rounded one that's printed.
+- A probe that fails has used up some random numbers, so the probes after it needn't match those of a single call.
