@@ -1,7 +1,7 @@
 // Small trees for tests, and their true sizes, which are worked out without the package's code.
 import big { Integer }
 import random
-import ./sizeup { Options, Report }
+import ./sizeup { OpenEstimate, Options, ProbeCount, Report }
 import ./tally { Facts, Tally }
 
 pub type Color = red | green | blue
@@ -51,6 +51,33 @@ pub fn Model.estimate(self, options: Options, seed: Int) -> Report {
     cost: node => @sprouts[node].cost,
     category: node => @sprouts[node].color,
     options,
+  )
+}
+
+pub fn Model.open(self, options: Options) -> OpenEstimate<Int, Color> {
+  sizeup.open(
+    0,
+    node => @children(node),
+    is_solution: node => @sprouts[node].is_solution,
+    cost: node => @sprouts[node].cost,
+    category: node => @sprouts[node].color,
+    options,
+  )
+}
+
+pub fn Model.add_probes(
+  self,
+  edit opened: OpenEstimate<Int, Color>,
+  count: ProbeCount,
+  edit rng: random.Rng,
+) {
+  opened.add_probes(
+    count,
+    node => @children(node),
+    edit rng,
+    is_solution: node => @sprouts[node].is_solution,
+    cost: node => @sprouts[node].cost,
+    category: node => @sprouts[node].color,
   )
 }
 

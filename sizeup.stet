@@ -8,11 +8,11 @@ pub module
 
 import random
 import ./amount
-import ./descent { Start }
+import ./prober { Prober }
 import ./report
 import ./survey { Survey, exact_report }
 import ./tally { Facts }
-import ./top { count_top, tally_each }
+import ./top { count_top }
 import ./truth {
   branches_uniformly, covers, covers_seen, fits, is_tally_of, nodes_above, row_at, sees_all,
 }
@@ -30,6 +30,7 @@ pub type Total = report.Total
 pub type Warning = report.Warning
 
 pub type Positive = Int where it >= 1
+pub type ProbeCount = Int where it >= 0
 
 pub data Options {
   // A tree of up to this many nodes is counted exactly, however deep it is.
@@ -139,80 +140,72 @@ pub fn estimate<Node: Owned + Copy, Category: Key + Owned + Copy, E>(
     every probe in result.probes { is_tally_of(probe.tally, covered, is_solution, cost) }
   }
 
-  exact_budget = options.exact_budget
-  depth_limit = options.depth_limit
-  var top = count_top(root, exact_budget, children, node => {
+  var opened = open(root, children, is_solution, cost, category, options)
+  opened.add_probes(options.probes, children, edit rng, is_solution, cost, category)
+  opened.report() else panic("the tree is counted, or has a probe")
+}
+
+// An estimate that can be given more probes, and read at any time.
+//
+// Stet can't keep a closure, so each call that probes takes the functions again. They have to give
+// the answers that they gave `open`. They have no defaults there, so that none can be forgotten.
+pub type OpenEstimate<Node: Owned + Copy, Category: Key + Owned + Copy> {
+  pub readonly options: Options,
+  state: State<Node, Category>,
+}
+
+type State<Node: Owned + Copy, Category: Key + Owned + Copy> =
+  | exact(List<Tally>)
+  | probed(Prober<Node, Category>, Survey)
+
+// Does the exact count that `estimate` would, and sends no probes.
+pub fn open<Node: Owned + Copy, Category: Key + Owned + Copy, E>(
+  root: Node,
+  children: fn(Node) -> List<Node> fails E,
+  is_solution: fn(Node) -> Bool = no_solutions,
+  cost: fn(Node) -> Cost = unit_cost,
+  category: fn(Node) -> Category = one_category,
+  options: Options = Options {},
+) -> OpenEstimate<Node, Category> fails E {
+  var top = count_top(root, options.exact_budget, children, node => {
     Facts { is_solution: is_solution(node), cost: cost(node) }
   })
 
-  frontier = top.frontier.take() else return exact_report(top.levels)
-
-  // Nodes below the limit add nothing, so the caller isn't asked about them.
-  listed_tally = if top.levels.size <= depth_limit {
-    tally_each(frontier.listed, node => Facts { is_solution: is_solution(node), cost: cost(node) })
-  } else {
-    Tally.zero()
-  }
-
-  start = Start(frontier, listed_tally, top.levels.size, category)
-
-  prove start.is_in(root, children)
+  frontier = top.frontier.take() else return OpenEstimate { options, state: :exact(top.levels) }
+  prober = Prober(root, frontier, top.levels.size, options.depth_limit, is_solution, cost, category)
 
   // The count goes on past the depth limit, in case the whole tree fits. This one didn't.
-  var results = Survey(top.levels.first_items(depth_limit + 1))
-  for _ in 0..options.probes {
-    invariant results.counted.size == min(top.levels.size, depth_limit + 1)
-    invariant every probe in results.probes { probe.ends_truly(root, children, depth_limit) }
-
-    invariant every probe in results.probes {
-      covers_seen(probe.tally, root, children, is_solution, cost, exact_budget, depth_limit)
-    }
-
-    invariant if sees_all(root, children, exact_budget, depth_limit) {
-      every probe in results.probes {
-        is_tally_of(probe.tally, nodes_above(root, children, depth_limit + 1), is_solution, cost)
-      }
-    }
-
-    invariant if branches_uniformly(root, children, depth_limit) {
-      every probe in results.probes {
-        probe.is_true(root, children, is_solution, cost, depth_limit)
-      }
-    }
-
-    descent = start.descend(
-      proof_only(root),
-      depth_limit,
-      children,
-      node => Facts { is_solution: is_solution(node), cost: cost(node) },
-      category,
-      edit rng,
-    )
-
-    results.add(descent)
-    spec latest = results.probes[results.probes.size - 1]
-    prove latest.ends_truly(root, children, depth_limit)
-    prove if branches_uniformly(root, children, depth_limit) {
-      latest.is_true(root, children, is_solution, cost, depth_limit)
-    }
-
-    proof start.frontier.bounds_seen(
-      root, children, is_solution, cost, top.levels.size, exact_budget, depth_limit, latest.tally,
-    )
-
-    prove if sees_all(root, children, exact_budget, depth_limit) {
-      is_tally_of(latest.tally, nodes_above(root, children, depth_limit + 1), is_solution, cost)
-    } by {
-      if top.levels.size <= depth_limit {
-        start.frontier.leaves_nothing(root, children, top.levels.size, exact_budget, depth_limit)
-      }
-    }
-  }
-
-  results.report()
+  survey = Survey(top.levels.first_items(options.depth_limit + 1))
+  OpenEstimate { options, state: :probed(prober, survey) }
 }
 
-// The defaults for `estimate`.
+// Sends `count` more probes, unless the tree was counted exactly. If `children` fails, the probes
+// that had finished stay, and more can be added later.
+pub fn OpenEstimate.add_probes<Node: Owned + Copy, Category: Key + Owned + Copy, E>(
+  edit self,
+  count: ProbeCount,
+  children: fn(Node) -> List<Node> fails E,
+  edit rng: random.Rng,
+  is_solution: fn(Node) -> Bool,
+  cost: fn(Node) -> Cost,
+  category: fn(Node) -> Category,
+) fails E {
+  if edit @state is :probed(prober, survey) {
+    for _ in 0..count {
+      prober.send(edit survey, children, edit rng, is_solution, cost, category)
+    }
+  }
+}
+
+// Returns the report of the probes so far. A tree over the budget has none until it has a probe.
+pub fn OpenEstimate.report(self) -> Report? {
+  match @state {
+    :exact(counted) => exact_report(counted)
+    :probed(_, survey) => if survey.probes.is_empty() { none } else { survey.report() }
+  }
+}
+
+// The defaults for `estimate` and `open`.
 pub fn no_solutions<Node>(_node: Node) -> Bool { false }
 pub fn unit_cost<Node>(_node: Node) -> Cost { 1 }
 pub fn one_category<Node>(_node: Node) -> Int { 0 }

@@ -1,0 +1,56 @@
+// Sends probes down a tree that's over its budget, and records them in a survey.
+import random
+import ./descent { Start }
+import ./survey { Survey }
+import ./tally { Cost, Facts, Tally }
+import ./top { Frontier, tally_each }
+
+// What every probe starts from. Sending one doesn't change it.
+pub type Prober<Node: Owned + Copy, Category: Key + Owned + Copy> {
+  root: ProofOnly<Node>,
+  start: Start<Node, Category>,
+  depth_limit: Size,
+}
+
+// `depth` is the one that the exact count was listing when it stopped.
+pub fn Prober.new(
+  root: Node,
+  take frontier: Frontier<Node>,
+  depth: Size,
+  depth_limit: Size,
+  is_solution: fn(Node) -> Bool,
+  cost: fn(Node) -> Cost,
+  category: fn(Node) -> Category,
+) -> Prober<Node, Category> {
+  // Nodes below the limit add nothing, so the caller isn't asked about them.
+  listed_tally = if depth <= depth_limit {
+    tally_each(frontier.listed, node => Facts { is_solution: is_solution(node), cost: cost(node) })
+  } else {
+    Tally.zero()
+  }
+
+  start = Start(frontier, listed_tally, depth, category)
+  Prober { root: proof_only(root), start, depth_limit }
+}
+
+// Adds one probe to the survey, or nothing if it fails.
+pub fn Prober.send<Node: Owned + Copy, Category: Key + Owned + Copy, E>(
+  self,
+  edit survey: Survey,
+  children: fn(Node) -> List<Node> fails E,
+  edit rng: random.Rng,
+  is_solution: fn(Node) -> Bool,
+  cost: fn(Node) -> Cost,
+  category: fn(Node) -> Category,
+) fails E {
+  descent = @start.descend(
+    @root,
+    @depth_limit,
+    children,
+    node => Facts { is_solution: is_solution(node), cost: cost(node) },
+    category,
+    edit rng,
+  )
+
+  survey.add(descent)
+}
