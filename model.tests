@@ -1,7 +1,7 @@
 // Small trees for tests, and their true sizes, which are worked out without the package's code.
 import big { Integer }
 import random
-import ./sizeup { OpenEstimate, Options, ProbeCount, Report }
+import ./sizeup { OpenEstimate, Options, Outcome, ProbeCount, Report, Target }
 import ./tally { Facts, Tally }
 
 pub type Color = red | green | blue
@@ -43,6 +43,10 @@ pub fn Model.tally(self, nodes: [Int]) -> Tally {
 // Runs the package on this tree. Nothing above depends on it.
 pub fn Model.estimate(self, options: Options, seed: Int) -> Report {
   var rng = random.new(seed)
+  @estimate_with(options, edit rng)
+}
+
+pub fn Model.estimate_with(self, options: Options, edit rng: random.Rng) -> Report {
   sizeup.estimate(
     0,
     node => @children(node),
@@ -73,6 +77,22 @@ pub fn Model.add_probes(
 ) {
   opened.add_probes(
     count,
+    node => @children(node),
+    edit rng,
+    is_solution: node => @sprouts[node].is_solution,
+    cost: node => @sprouts[node].cost,
+    category: node => @sprouts[node].color,
+  )
+}
+
+pub fn Model.reach(
+  self,
+  edit opened: OpenEstimate<Int, Color>,
+  target: Target,
+  edit rng: random.Rng,
+) -> Outcome {
+  opened.reach(
+    target,
     node => @children(node),
     edit rng,
     is_solution: node => @sprouts[node].is_solution,

@@ -1,8 +1,10 @@
 // Sends probes down a tree that's over its budget, and records them in a survey.
 import random
 import ./descent { Start }
+import ./report { Report }
 import ./survey { Survey }
 import ./tally { Cost, Facts, Tally }
+import ./target { Target }
 import ./top { Frontier, tally_each }
 
 // What every probe starts from. Sending one doesn't change it.
@@ -53,4 +55,31 @@ pub fn Prober.send<Node: Owned + Copy, Category: Key + Owned + Copy, E>(
   )
 
   survey.add(descent)
+}
+
+// Sends `first` probes, and doubles their number until they're on target or it can't afford to.
+// They go in a survey of their own, which shares only the counted depths with the estimate's.
+pub fn Prober.run_trial<Node: Owned + Copy, Category: Key + Owned + Copy, E>(
+  self,
+  survey: Survey,
+  target: Target,
+  first: Int,
+  children: fn(Node) -> List<Node> fails E,
+  edit rng: random.Rng,
+  is_solution: fn(Node) -> Bool,
+  cost: fn(Node) -> Cost,
+  category: fn(Node) -> Category,
+) -> Report fails E {
+  require 1 <= first <= target.trial_limit()
+
+  var trial = Survey(survey.counted), wanted = first
+  loop {
+    while trial.probes.size < wanted {
+      @send(edit trial, children, edit rng, is_solution, cost, category)
+    }
+
+    report = trial.report()
+    if target.accepts(report) or 2 * wanted > target.trial_limit() { return report }
+    wanted *= 2
+  }
 }

@@ -12,6 +12,7 @@ import ./prober { Prober }
 import ./report
 import ./survey { Survey, exact_report }
 import ./tally { Facts }
+import ./target
 import ./top { count_top }
 import ./truth {
   branches_uniformly, covers, covers_seen, fits, is_tally_of, nodes_above, row_at, sees_all,
@@ -20,12 +21,15 @@ import ./truth {
 pub type Amount = amount.Amount
 pub type Cost = tally.Cost
 pub type Figures = report.Figures
+pub type Fraction = target.Fraction
 pub type Level = report.Level
 pub type Measure = tally.Measure
+pub type Outcome = target.Outcome
 pub type Probe = report.Probe
 pub type Report = report.Report
 pub type Source = report.Source
 pub type Tally = tally.Tally
+pub type Target = target.Target
 pub type Total = report.Total
 pub type Warning = report.Warning
 
@@ -36,7 +40,7 @@ pub data Options {
   // A tree of up to this many nodes is counted exactly, however deep it is.
   exact_budget: Positive = 10_000,
 
-  // How many probes are sent down a larger tree.
+  // How many probes `estimate` sends down a larger tree, and how many a trial starts with.
   probes: Positive = 1000,
 
   // The deepest depth that's estimated, where the root's is 0. It ends a probe of an endless tree.
@@ -195,6 +199,39 @@ pub fn OpenEstimate.add_probes<Node: Owned + Copy, Category: Key + Owned + Copy,
       prober.send(edit survey, children, edit rng, is_solution, cost, category)
     }
   }
+}
+
+// Runs a trial to find how many probes the target needs, and then adds fresh ones to the estimate.
+// The trial's own are left out, since stopping when the figures look steady skews them.
+//
+// The allowance has to be at least three times the options' number of probes. If `children` fails,
+// the estimate keeps those of its fresh probes that had finished.
+pub fn OpenEstimate.reach<Node: Owned + Copy, Category: Key + Owned + Copy, E>(
+  edit self,
+  target: Target,
+  children: fn(Node) -> List<Node> fails E,
+  edit rng: random.Rng,
+  is_solution: fn(Node) -> Bool,
+  cost: fn(Node) -> Cost,
+  category: fn(Node) -> Category,
+) -> Outcome fails E {
+  require target.allowance / 3 >= @options.probes
+
+  :probed(prober, survey) = @state else return Outcome { is_met: true, trial: none }
+  trial = prober.run_trial(
+    survey,
+    target,
+    @options.probes,
+    children,
+    edit rng,
+    is_solution,
+    cost,
+    category,
+  )
+
+  @add_probes(target.gain_after(trial), children, edit rng, is_solution, cost, category)
+  found = @report() else panic("the allowance left some probes for the estimate")
+  Outcome { is_met: target.accepts(trial) and target.accepts(found), trial }
 }
 
 // Returns the report of the probes so far. A tree over the budget has none until it has a probe.

@@ -1,6 +1,11 @@
 // An estimate that stays open, as its caller sees it.
 import random
-import sizeup { OpenEstimate, Options, ProbeCount, Report, no_solutions, one_category, unit_cost }
+import sim
+import sizeup {
+  Measure, OpenEstimate, Options, Outcome, ProbeCount, Report, Target, no_solutions, one_category,
+  unit_cost,
+}
+import tasks
 import /model { Model, Sprout, tally_of }
 
 type Few = Int where 1 <= it <= 12
@@ -30,6 +35,15 @@ fn add<E>(
   edit rng: random.Rng,
 ) fails E {
   opened.add_probes(count, children, edit rng, no_solutions, unit_cost, one_category)
+}
+
+fn reach<E>(
+  edit opened: OpenEstimate<Int, Int>,
+  target: Target,
+  children: fn(Int) -> List<Int> fails E,
+  edit rng: random.Rng,
+) -> Outcome fails E {
+  opened.reach(target, children, edit rng, no_solutions, unit_cost, one_category)
 }
 
 fn report_of(opened: OpenEstimate<Int, Int>) -> Report {
@@ -121,5 +135,85 @@ test "a tree that fits has its report at once, and never gets a probe" {
     category: _ => panic("it asked about a category"),
   )
 
-  expect opened.report() == before
+  outcome = opened.reach(
+    Target { measure: :solutions, error: 0.01, allowance: 3000 },
+    _ => panic("it listed children"),
+    edit rng,
+    is_solution: _ => panic("it asked about a solution"),
+    cost: _ => panic("it asked about a cost"),
+    category: _ => panic("it asked about a category"),
+  )
+
+  expect outcome == Outcome { is_met: true, trial: none } and opened.report() == before
+}
+
+test "a trial that's on target adds twice its probes to those that the estimate had" {
+  allowance = each(3000, 1_000_000, Int.max_value())
+  var rng = random.new(1), opened = sizeup.open(0, full_tree)
+  add(edit opened, 5, full_tree, edit rng)
+  outcome =
+    reach(edit opened, Target { measure: :nodes, error: 0.01, allowance }, full_tree, edit rng)
+  expect outcome.is_met and outcome.trial?.probes.size == 1000
+  expect report_of(opened).probes.size == 2005
+}
+
+test "a trial that never gets on target leaves the rest of the allowance to the estimate" {
+  set_time_limit(120s)
+  (allowance, trial_probes) = each((20_000, 4000), (24_000, 8000))
+  var rng = random.new(1), opened = sizeup.open(0, full_tree)
+  outcome =
+    reach(edit opened, Target { measure: :solutions, error: 0.1, allowance }, full_tree, edit rng)
+  expect not outcome.is_met and outcome.trial?.probes.size == trial_probes
+  expect report_of(opened).probes.size == 16_000
+}
+
+// Says whether the request panics. It fails instead if it gets as far as a probe.
+fn is_refused(request: concurrent fn() fails Canceled) -> Bool {
+  tasks.isolated(() => request()) catch e { return e is tasks.StopReport(_) }
+  false
+}
+
+fn cancel(_node: Int) -> List<Int> fails Canceled { fail Canceled {} }
+
+test "a target out of range is refused before any probe, even for a tree that fits" {
+  sim.allow_panics(1)
+  root = each(0, 19)
+  (error, allowance, is_in_range) = each(
+    (0.01, 3000, true),
+    (2.0, 3000, true),
+    (0.01, 2999, false),
+    (0.01, 0, false),
+    (0.01, Int.min_value(), false),
+    (0.0, 3000, false),
+    (-0.01, 3000, false),
+    (0.0 / 0.0, 3000, false),
+  )
+
+  expect is_in_range != is_refused(() => {
+    var rng = random.new(1), opened = sizeup.open(root, full_tree)
+    _ = reach(edit opened, Target { measure: :nodes, error, allowance }, cancel, edit rng)
+  })
+}
+
+test "a negative number of probes is refused" {
+  sim.allow_panics(1)
+  count = each(-1, 0, 1)
+  expect (count < 0) == is_refused(() => {
+    var rng = random.new(1), opened = sizeup.open(0, full_tree)
+    add(edit opened, count, cancel, edit rng)
+  })
+}
+
+test "a failed request keeps the estimate's finished probes, and none of the trial's" {
+  // Opening lists children once, each probe does so 20 times, and the trial has 2 probes.
+  (fails_at, kept) = each((2, 0), (41, 0), (42, 0), (62, 1), (121, 3))
+  var rng = random.new(1), lister = Lister { fails_at }
+  options = Options { exact_budget: 1, probes: 2 }
+  var opened = sizeup.open(0, node => lister.list(node), options: options)
+  target = Target { measure: :nodes, error: 0.01, allowance: 60 }
+  expect reach(edit opened, target, node => lister.list(node), edit rng) fails Canceled {}
+  expect opened.report()?.probes.size == if kept > 0 { kept } else { none }
+
+  expect reach(edit opened, target, node => lister.list(node), edit rng).is_met
+  expect report_of(opened).probes.size == kept + 4
 }

@@ -1,0 +1,35 @@
+// The accuracy that a caller asks for, and the rules for how many probes it gets.
+import ./report { Report }
+import ./tally { Measure }
+
+pub type Fraction = F64 where it > 0.0
+
+pub data Target {
+  measure: Measure,
+
+  // The largest standard error that will do, as a fraction of the measure's total.
+  error: Fraction,
+
+  // The most probes that the request may send, counting its trial's.
+  allowance: Int,
+}
+
+// `is_met` says that both the trial's report and the estimate's are on target. An exact count meets
+// any target, and has no trial.
+pub data Outcome { is_met: Bool, trial: Report? }
+
+// Whether the report is on target: its standard error is small enough, and no probe dominates.
+pub fn Target.accepts(self, report: Report) -> Bool {
+  report.relative_error(@measure) is some(error)
+    and error <= @error
+    and not report.warnings.any(warning => warning.measure == @measure)
+}
+
+// A trial gets a third of the allowance at most, which leaves twice as many for the estimate.
+internal fn Target.trial_limit(self) -> Int { @allowance / 3 }
+
+// How many fresh probes the estimate gains. It depends on the trial alone, and not on the
+// estimate's own figures, which is what keeps those right on average.
+internal fn Target.gain_after(self, trial: Report) -> Int {
+  if @accepts(trial) { 2 * trial.probes.size } else { @allowance - trial.probes.size }
+}
