@@ -58,10 +58,11 @@ pub fn Prober.send<Node: Owned + Copy, Category: Key + Owned + Copy, E>(
 }
 
 // Sends `first` probes, and doubles their number until they're on target or it can't afford to.
-// They go in a survey of their own, which shares only the counted depths with the estimate's.
+// They go in a survey of their own. All that the estimate's `survey` learns is whether one was cut
+// off, and it learns that at once, in case a later probe fails.
 pub fn Prober.run_trial<Node: Owned + Copy, Category: Key + Owned + Copy, E>(
   self,
-  survey: Survey,
+  edit survey: Survey,
   target: Target,
   first: Int,
   children: fn(Node) -> List<Node> fails E,
@@ -76,6 +77,7 @@ pub fn Prober.run_trial<Node: Owned + Copy, Category: Key + Owned + Copy, E>(
   loop {
     while trial.probes.size < wanted {
       @send(edit trial, children, edit rng, is_solution, cost, category)
+      if trial.probes[trial.probes.size - 1].is_cut_off { survey.note_cut_off_trial() }
     }
 
     report = trial.report()

@@ -7,7 +7,15 @@ import ./truth { has_leaf, is_uniform, nodes_above, row_at }
 
 // `levels[d]` is for depth d, where the root's is 0, and it ends at the deepest depth reached.
 // There are no probes if the tree was counted exactly.
-pub data Report { total: Total, levels: List<Level>, probes: List<Probe>, warnings: List<Warning> }
+pub data Report {
+  total: Total,
+  levels: List<Level>,
+  probes: List<Probe>,
+  warnings: List<Warning>,
+
+  // A trial for this estimate had a probe cut off. Its probes aren't in `probes` or in any figure.
+  has_cut_off_trial: Bool = false,
+}
 
 // The sum of all the levels. The figures are inside their label so that it can't be overlooked: if
 // a probe was cut off, the tree goes on below the depth limit, and may be any amount larger.
@@ -129,7 +137,8 @@ fn Report.heading(self) -> Text {
     :estimated(_) => "Estimated from {probes}, which reached depth {depth}:"
     :cut_off(_) => {
       cut_off = @cut_off_count().with_commas()
-      "Estimated only to depth {depth}, with {cut_off} of {probes} cut off:"
+      trial = if @has_cut_off_trial { " (a trial's probe was cut off)" } else { "" }
+      "Estimated only to depth {depth}, with {cut_off} of {probes} cut off{trial}:"
     }
   }
 }

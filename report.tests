@@ -52,3 +52,13 @@ test "the table says where each depth's figures came from" {
     "    2     10       1.50     0  1 probe",
   ]
 }
+
+test "a trial's cut-off probe is in the first line too" {
+  is_cut_off = each(false, true)
+  var survey = Survey([tally_of(1, 0, 5)])
+  survey.note_cut_off_trial()
+  survey.add(Descent { levels: [tally_of(9, 0, 5)], is_cut_off })
+  own = if is_cut_off { 1 } else { 0 }
+  expect "{survey.report()}".lines()[0]
+    == "Estimated only to depth 1, with {own} of 1 probe cut off (a trial's probe was cut off):"
+}

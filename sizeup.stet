@@ -217,9 +217,9 @@ pub fn OpenEstimate.reach<Node: Owned + Copy, Category: Key + Owned + Copy, E>(
 ) -> Outcome fails E {
   require target.allowance / 3 >= @options.probes
 
-  :probed(prober, survey) = @state else return Outcome { is_met: true, trial: none }
+  :probed(prober, survey) = edit @state else return Outcome { is_met: true, trial: none }
   trial = prober.run_trial(
-    survey,
+    edit survey,
     target,
     @options.probes,
     children,

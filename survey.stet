@@ -11,6 +11,7 @@ pub type Survey {
   counted_total: Tally,
   probed: List<LevelSum> = [],
   pub readonly probes: List<Probe> = [],
+  pub readonly has_cut_off_trial: Bool = false,
 }
   claim every measure: Measure {
     @counted_total.get(measure).value() == added(@counted, measure)
@@ -52,6 +53,9 @@ pub fn Survey.add(edit self, descent: Descent) {
   })
 }
 
+// A trial has shown that the tree goes on below the depth limit, which no later probe can undo.
+pub fn Survey.note_cut_off_trial(edit self) { @has_cut_off_trial = true }
+
 pub fn Survey.report(self) -> Report {
   require not @probes.is_empty()
 
@@ -59,7 +63,8 @@ pub fn Survey.report(self) -> Report {
   claim starts_with_counts(result.levels, @counted)
   claim every level in result.levels[@counted.size..] { level.source is :probed(_) }
   claim result.total is not :exact(_)
-  claim (result.total is :cut_off(_)) == @probes.any(probe => probe.is_cut_off)
+  claim (result.total is :cut_off(_))
+    == (@has_cut_off_trial or @probes.any(probe => probe.is_cut_off))
   claim every measure: Measure {
     result.total_reached().get(measure).is_mean(result.probed_sum(measure), @probes.size)
   }
@@ -78,12 +83,13 @@ pub fn Survey.report(self) -> Report {
   })
 
   figures = Figures.mean(total_of(@probes.map(probe => probe.tally)), @probes.size)
-  is_cut_off = @probes.any(probe => probe.is_cut_off)
+  is_cut_off = @has_cut_off_trial or @probes.any(probe => probe.is_cut_off)
   Report {
     total: if is_cut_off { :cut_off(figures) } else { :estimated(figures) },
     levels: counted_levels(@counted) + probed,
     probes: @probes,
     warnings: Measure.all.filter_map(measure => @warning(measure)),
+    has_cut_off_trial: @has_cut_off_trial,
   }
 }
 

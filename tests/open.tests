@@ -217,3 +217,71 @@ test "a failed request keeps the estimate's finished probes, and none of the tri
   expect reach(edit opened, target, node => lister.list(node), edit rng).is_met
   expect report_of(opened).probes.size == kept + 4
 }
+
+test "a target can be met though every probe is cut off" {
+  var rng = random.new(each(0..3))
+  var opened = sizeup.open(0, _ => [0, 0], options: Options { depth_limit: 10 })
+  target = Target { measure: :nodes, error: 0.01, allowance: 3000 }
+  expect reach(edit opened, target, _ => [0, 0], edit rng).is_met
+  found = report_of(opened)
+  expect found.total is :cut_off(total) and "{total.nodes}" == "2,047"
+  expect found.probes.size == 2000 and found.cut_off_count() == 2000
+}
+
+// The root's children are a leaf and the start of an endless chain.
+fn leaf_and_chain(node: Int) -> List<Int> {
+  match node {
+    0 => [-1, 1]
+    -1 => []
+    else => [node + 1]
+  }
+}
+
+test "a trial's cut-off probe labels the total, even if none of the estimate's own is" {
+  options = Options { exact_budget: 1, probes: 1, depth_limit: 5 }
+  target = Target { measure: :nodes, error: 0.5, allowance: 3 }
+  var only_the_trial = 0
+  for seed in 0..2000 {
+    var rng = random.new(seed), opened = sizeup.open(0, leaf_and_chain, options: options)
+    outcome = reach(edit opened, target, leaf_and_chain, edit rng)
+    trial = outcome.trial else panic("the tree is over the budget")
+    found = report_of(opened)
+    expect not outcome.is_met and trial.probes.size == 1 and found.probes.size == 2
+    for probe in trial.probes + found.probes {
+      expect probe.tally.nodes.to_int() == if probe.is_cut_off { 11 } else { 3 }
+    }
+
+    expect (found.total is :cut_off(_)) == (trial.cut_off_count() + found.cut_off_count() > 0)
+    expect "{found}".contains("a trial's probe was cut off") == (trial.cut_off_count() > 0)
+    if trial.cut_off_count() > 0 and found.cut_off_count() == 0 {
+      expect found.total is :cut_off(total) and "{total.nodes}" == "3"
+      only_the_trial += 1
+    }
+  }
+
+  // That's four standard deviations from one seed in eight.
+  expect (only_the_trial - 250).abs() < 60
+}
+
+test "the label stays though the trial then fails, and whatever later probes find" {
+  options = Options { exact_budget: 1, probes: 50, depth_limit: 5 }
+  target = Target { measure: :nodes, error: 0.5, allowance: 150 }
+  var rng = random.new(each(0..3)), opened = sizeup.open(0, leaf_and_chain, options: options)
+
+  // Listing node 5's child is the last thing that a cut-off probe does.
+  var has_cut_one_off = false
+  expect reach(edit opened, target, node => {
+    if has_cut_one_off { fail Canceled {} }
+    has_cut_one_off = node == 5
+    leaf_and_chain(node)
+  }, edit rng) fails Canceled {}
+
+  expect opened.report() is none
+
+  // With no chain to follow, none of these probes can be cut off.
+  add(edit opened, 1, _ => [], edit rng)
+  outcome = reach(edit opened, target, _ => [], edit rng)
+  expect outcome.is_met and outcome.trial?.total is some(:estimated(_))
+  found = report_of(opened)
+  expect found.total is :cut_off(_) and found.has_cut_off_trial and found.cut_off_count() == 0
+}
