@@ -285,3 +285,104 @@ test "the label stays though the trial then fails, and whatever later probes fin
   found = report_of(opened)
   expect found.total is :cut_off(_) and found.has_cut_off_trial and found.cut_off_count() == 0
 }
+
+fn is_on_target(report: Report, target: Target) -> Bool {
+  error = report.relative_error(target.measure) else return false
+  error <= target.error and report.warnings.all(warning => warning.measure != target.measure)
+}
+
+// The ticket's trial, made of single calls that each start again from the same random numbers.
+fn slow_trial(model: Model, options: Options, target: Target, edit rng: random.Rng) -> Report {
+  before = rng
+  var probes = options.probes
+  loop {
+    rng = before
+    trial = model.estimate_with(Options { ..options, probes }, edit rng)
+    if is_on_target(trial, target) or F64(2 * probes) > F64(target.allowance) / 3.0 { return trial }
+    probes *= 2
+  }
+}
+
+// `spare` is how far the allowance is above the least that's accepted.
+data Request { measure: Measure, twentieths: Few, spare: Spare }
+type Spare = Int where 0 <= it <= 60
+type Step = add(Lot) | reach(Request)
+type Steps = List<Step> where it.size <= 4
+
+// This carries being right on average over from single calls. The estimate gains the probes of a
+// new call, and their number is settled before that call draws any of its random numbers.
+test "requests agree with single calls" (
+  sprouts: [Sprout; 12],
+  steps: Steps,
+  first: Lot,
+  seed: u8,
+) {
+  model = Model(sprouts)
+  depth_limit = each(2, 1000)
+  options = Options { exact_budget: 1 + Int(seed) % 4, probes: first + 1, depth_limit }
+  var rng = random.new(seed), replay = random.new(seed), opened = model.open(options)
+  var probes = List<sizeup.Probe>(), has_cut_off_trial = false
+  for step in steps {
+    match step {
+      :add(lot) => {
+        model.add_probes(edit opened, lot, edit rng)
+        if lot == 0 { continue }
+        probes.append(model.estimate_with(Options { ..options, probes: lot }, edit replay).probes)
+      }
+      :reach(Request { measure, twentieths, spare }) => {
+        allowance = 3 * options.probes + spare
+        target = Target { measure, error: F64(twentieths) / 20.0, allowance }
+        outcome = model.reach(edit opened, target, edit rng)
+
+        trial = slow_trial(model, options, target, edit replay)
+        sent = trial.probes.size
+        gain = if is_on_target(trial, target) { 2 * sent } else { allowance - sent }
+        probes.append(model.estimate_with(Options { ..options, probes: gain }, edit replay).probes)
+        if trial.cut_off_count() > 0 { has_cut_off_trial = true }
+
+        found = opened.report() else panic("it has gained probes")
+        expect outcome.trial == trial and sent + gain <= allowance
+        expect outcome.is_met == (is_on_target(trial, target) and is_on_target(found, target))
+      }
+    }
+
+    latest = opened.report() else panic("it has gained probes")
+    expect latest.probes == probes and latest.has_cut_off_trial == has_cut_off_trial
+    expect (latest.total is :cut_off(_)) == (has_cut_off_trial or latest.cut_off_count() > 0)
+    for depth, level in latest.levels {
+      if level.source is :probed(n) { expect n == probes.count(probe => probe.depth >= depth) }
+    }
+  }
+
+  // No other probe was sent.
+  expect rng.next() == replay.next()
+}
+
+// The root has ten children. Nine are leaves and one has 100 leaves, which makes 111 nodes.
+fn one_large_family(node: Int) -> List<Int> {
+  match node {
+    0 => List.filled_by(10, at => at + 1)
+    10 => List.filled(100, -1)
+    else => []
+  }
+}
+
+test "met or missed, a target leaves the estimate right on average" {
+  set_time_limit(120s)
+  options = Options { exact_budget: 1, probes: 2 }
+  target = Target { measure: :nodes, error: 0.1, allowance: 60 }
+  var sum = 0.0, met = 0, missed_after_trial = 0
+  for seed in 0..20_000 {
+    var rng = random.new(seed), opened = sizeup.open(0, one_large_family, options: options)
+    outcome = reach(edit opened, target, one_large_family, edit rng)
+    found = report_of(opened)
+    sum += found.total_reached().nodes.to_float() else panic("it's small")
+    if outcome.is_met {
+      met += 1
+    } else if outcome.trial?.relative_error(:nodes) == 0.0 {
+      missed_after_trial += 1
+    }
+  }
+
+  expect met > 0 and missed_after_trial > 0 and 106.0 < sum / 20_000.0 < 116.0
+}
