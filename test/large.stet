@@ -1,7 +1,7 @@
 // Times large estimates of uniform trees, and checks each against its true size.
 import big { Integer }
 import random
-import sizeup { Options }
+import sizeup { Options, Target, no_solutions, one_category, unit_cost }
 
 data WrongCount { name: Text }
 
@@ -27,6 +27,32 @@ fn run(name: Str, width: Size, kinds: Int, options: Options) {
   Console.print("{name}: {nodes} nodes in {Clock.monotonic() - start}")
 }
 
+fn full_tree(depth: Int) -> List<Int> {
+  if depth < 20 { [depth + 1, depth + 1] } else { [] }
+}
+
+// The tree has no solutions, so the trial doubles as far as it may, and the allowance is used up.
+fn run_open() {
+  name = "100,000 lots of one probe, and then an allowance of 300,000"
+  start = Clock.monotonic()
+  var rng = random.new(1), opened = sizeup.open(0, full_tree)
+  for _ in 0..100_000 {
+    opened.add_probes(1, full_tree, edit rng, no_solutions, unit_cost, one_category)
+  }
+
+  target = Target { measure: :solutions, error: 0.01, allowance: 300_000 }
+  outcome = opened.reach(target, full_tree, edit rng, no_solutions, unit_cost, one_category)
+  report = opened.report() else fail WrongCount { name }
+  nodes = report.total_reached().nodes
+  if outcome.trial?.probes.size != 64_000
+      or report.probes.size != 336_000
+      or nodes.rounded().to_int() != 2_097_151 {
+    fail WrongCount { name }
+  }
+
+  Console.print("{name}: {nodes} nodes in {Clock.monotonic() - start}")
+}
+
 fn main() {
   run("the defaults, all the way to the depth limit", 3, 1, Options {})
   run("a budget of 10 million", 2, 1, Options { exact_budget: 10_000_000, depth_limit: 22 })
@@ -36,4 +62,5 @@ fn main() {
   run("100,000 children each", 100_000, 1, Options { probes: 10, depth_limit: 10 })
   run("1,000 children each, 1,000 deep", 1000, 1, Options { probes: 100 })
   run("100 categories", 100, 100, Options { probes: 100, depth_limit: 12 })
+  run_open()
 }
