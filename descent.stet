@@ -12,7 +12,7 @@ import ./truth {
 // A frontier that's sorted by category once, so that a probe can sample it without reading it all.
 // `depth` is that of the listed nodes, and `listed_tally` is what they add to each probe.
 pub type Start<Node: Owned + Copy, Category: Key + Owned + Copy> {
-  depth: Size,
+  pub readonly depth: Size,
   listed: Map<Category, List<Node>>,
   listed_tally: Tally,
   unopened: Map<Category, List<Node>>,

@@ -3,15 +3,49 @@ import random
 import ./descent { Start }
 import ./report { Report }
 import ./survey { Survey }
-import ./tally { Cost, Facts, Tally }
+import ./tally { Cost, Facts, Measure, Tally, added }
 import ./target { Target }
 import ./top { Frontier, tally_each }
+import ./truth {
+  are_true, branches_uniformly, deeper_has_more, fits, is_tally_of, nodes_above, row_at, sees_all,
+  true_amount, true_levels_add_up,
+}
+
+part proofs/prober
 
 // What every probe starts from. Sending one doesn't change it.
 pub type Prober<Node: Owned + Copy, Category: Key + Owned + Copy> {
-  root: ProofOnly<Node>,
-  start: Start<Node, Category>,
-  depth_limit: Size,
+  pub readonly root: ProofOnly<Node>,
+  pub readonly start: Start<Node, Category>,
+  pub readonly budget: ProofOnly<Int>,
+  pub readonly depth_limit: Size,
+}
+
+// The prober starts where the budget ran out, and the survey has only the true count and probes
+// that keep the rules.
+pub spec fn Prober.is_true_with(
+  self,
+  survey: Survey,
+  children: fn(Node) -> List<Node>,
+  is_solution: fn(Node) -> Bool,
+  cost: fn(Node) -> Cost,
+) -> Bool {
+  above = nodes_above(@root, children, @start.depth).size
+  @start.is_in(@root, children)
+    and above <= @budget < above + @start.frontier.listed.size
+    and not fits(@root, children, @budget)
+    and (@start.depth > @depth_limit
+      or @start.has_true_tally(node => Facts { is_solution: is_solution(node), cost: cost(node) }))
+    and survey.counted.size == min(@start.depth, @depth_limit + 1)
+    and are_true(survey.counted, @root, children, node => Facts {
+      is_solution: is_solution(node),
+      cost: cost(node),
+    })
+    and survey.counted.size + survey.probed.size <= @depth_limit + 1
+    and (not survey.has_cut_off_trial or row_at(@root, children, @depth_limit + 1).size > 0)
+    and every probe in survey.probes {
+      probe.keeps_rules(@root, children, is_solution, cost, @budget, @depth_limit)
+    }
 }
 
 // `depth` is the one that the exact count was listing when it stopped.
@@ -19,6 +53,7 @@ pub fn Prober.new(
   root: Node,
   take frontier: Frontier<Node>,
   depth: Size,
+  budget: Int,
   depth_limit: Size,
   is_solution: fn(Node) -> Bool,
   cost: fn(Node) -> Cost,
@@ -32,7 +67,7 @@ pub fn Prober.new(
   }
 
   start = Start(frontier, listed_tally, depth, category)
-  Prober { root: proof_only(root), start, depth_limit }
+  Prober { root: proof_only(root), start, budget: proof_only(budget), depth_limit }
 }
 
 // Adds one probe to the survey, or nothing if it fails.
@@ -45,6 +80,18 @@ pub fn Prober.send<Node: Owned + Copy, Category: Key + Owned + Copy, E>(
   cost: fn(Node) -> Cost,
   category: fn(Node) -> Category,
 ) fails E {
+  claim if fails { identical(survey, old survey) }
+  claim if succeeds {
+    survey.probes.size == old survey.probes.size + 1
+      and identical(survey.probes[..old survey.probes.size], old survey.probes)
+      and identical(survey.counted, old survey.counted)
+      and survey.has_cut_off_trial == old survey.has_cut_off_trial
+  }
+
+  claim if @is_true_with(old survey, children, is_solution, cost) {
+    @is_true_with(survey, children, is_solution, cost)
+  }
+
   descent = @start.descend(
     @root,
     @depth_limit,
@@ -55,6 +102,43 @@ pub fn Prober.send<Node: Owned + Copy, Category: Key + Owned + Copy, E>(
   )
 
   survey.add(descent)
+  proof if @is_true_with(old survey, children, is_solution, cost) {
+    latest = survey.probes[survey.probes.size - 1]
+    prove every measure: Measure {
+      added(survey.counted, measure)
+        == true_amount(nodes_above(@root, children, survey.counted.size), measure, node => Facts {
+          is_solution: is_solution(node),
+          cost: cost(node),
+        })
+    } by {
+      true_levels_add_up(
+        survey.counted,
+        @root,
+        children,
+        node => Facts { is_solution: is_solution(node), cost: cost(node) },
+        measure,
+      )
+    }
+
+    prove latest.ends_truly(@root, children, @depth_limit)
+    prove if branches_uniformly(@root, children, @depth_limit) {
+      latest.is_true(@root, children, is_solution, cost, @depth_limit)
+    }
+
+    @start.frontier.bounds_seen(
+      @root, children, is_solution, cost, @start.depth, @budget, @depth_limit, latest.tally,
+    )
+
+    prove if sees_all(@root, children, @budget, @depth_limit) {
+      is_tally_of(latest.tally, nodes_above(@root, children, @depth_limit + 1), is_solution, cost)
+    } by {
+      if @start.depth <= @depth_limit {
+        @start.frontier.leaves_nothing(@root, children, @start.depth, @budget, @depth_limit)
+      }
+    }
+
+    prove latest.keeps_rules(@root, children, is_solution, cost, @budget, @depth_limit)
+  }
 }
 
 // Sends `first` probes, and doubles their number until they're on target or it can't afford to.
@@ -73,14 +157,50 @@ pub fn Prober.run_trial<Node: Owned + Copy, Category: Key + Owned + Copy, E>(
 ) -> Report fails E {
   require 1 <= first <= target.trial_limit()
 
+  claim Prober.send.calls.size <= target.allowance / 3
+  claim if succeeds { Prober.send.calls.size == result.probes.size }
+  claim if succeeds { target.is_finished_by(result, first) }
+
+  // The estimate gains no probe, and no label that isn't true.
+  claim identical(survey.probes, old survey.probes)
+  claim if old survey.has_cut_off_trial { survey.has_cut_off_trial }
+  claim if succeeds {
+    survey.has_cut_off_trial
+      == (old survey.has_cut_off_trial or result.probes.any(probe => probe.is_cut_off))
+  }
+
+  claim if @is_true_with(old survey, children, is_solution, cost) {
+    @is_true_with(survey, children, is_solution, cost)
+  }
+
+  claim if succeeds and @is_true_with(old survey, children, is_solution, cost) {
+    result.keeps_rules(@root, children, is_solution, cost, @budget, @depth_limit)
+  }
+
   var trial = Survey(survey.counted), wanted = first
   loop {
-    while trial.probes.size < wanted {
-      @send(edit trial, children, edit rng, is_solution, cost, category)
-      if trial.probes[trial.probes.size - 1].is_cut_off { survey.note_cut_off_trial() }
+    invariant first <= wanted <= target.trial_limit() and trial.probes.size < wanted
+    invariant Prober.send.calls.size == trial.probes.size
+    invariant identical(survey.probes, old survey.probes)
+    invariant survey.has_cut_off_trial
+      == (old survey.has_cut_off_trial or trial.probes.any(probe => probe.is_cut_off))
+    invariant if @is_true_with(old survey, children, is_solution, cost) {
+      @is_true_with(survey, children, is_solution, cost)
     }
 
+    invariant if @is_true_with(old survey, children, is_solution, cost) {
+      @is_true_with(trial, children, is_solution, cost)
+    }
+
+    @send(edit trial, children, edit rng, is_solution, cost, category)
+    if trial.probes[trial.probes.size - 1].is_cut_off { survey.note_cut_off_trial() }
+    if trial.probes.size < wanted { continue }
+
     report = trial.report()
+    proof if @is_true_with(old survey, children, is_solution, cost) {
+      @reports_truly(trial, children, is_solution, cost)
+    }
+
     if target.accepts(report) or 2 * wanted > target.trial_limit() { return report }
     wanted *= 2
   }

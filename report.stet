@@ -3,7 +3,10 @@ import unicode
 import ./amount { Amount }
 import ./spread
 import ./tally { Cost, Measure, Tally }
-import ./truth { has_leaf, is_uniform, nodes_above, row_at }
+import ./truth {
+  branches_uniformly, covers_seen, fits, has_leaf, is_tally_of, is_uniform, nodes_above, row_at,
+  sees_all,
+}
 
 // `levels[d]` is for depth d, where the root's is 0, and it ends at the deepest depth reached.
 // There are no probes if the tree was counted exactly.
@@ -62,6 +65,26 @@ pub spec fn Probe.is_true<Node: Exact>(
     and (not is_uniform(root, children, limit, cost) or @tally.cost.value() == covered.sum(cost))
 }
 
+// Every rule for one probe of this tree.
+pub spec fn Probe.keeps_rules<Node: Exact>(
+  self,
+  root: Node,
+  children: fn(Node) -> List<Node>,
+  is_solution: fn(Node) -> Bool,
+  cost: fn(Node) -> Cost,
+  budget: Int,
+  limit: Int,
+) -> Bool {
+  opaque
+
+  @ends_truly(root, children, limit)
+    and covers_seen(@tally, root, children, is_solution, cost, budget, limit)
+    and (not branches_uniformly(root, children, limit)
+      or @is_true(root, children, is_solution, cost, limit))
+    and (not sees_all(root, children, budget, limit)
+      or is_tally_of(@tally, nodes_above(root, children, limit + 1), is_solution, cost))
+}
+
 // The probe at this position supplies more than half of a measure's total, and `share` says how
 // much, up to 1. Such a total rests on one lucky branch, and another run may be far from it.
 pub data Warning { measure: Measure, probe: Size, share: F64 }
@@ -102,6 +125,78 @@ pub spec fn Report.warns_truly(self) -> Bool {
   })
     and every warning in @warnings {
       warning.probe < @probes.size and @is_dominated_by(@probes[warning.probe], warning.measure)
+    }
+}
+
+// Every rule for a report on this tree, however many probes it has. The claims of `estimate` give
+// them one at a time, and are proved from this.
+pub spec fn Report.keeps_rules<Node: Exact>(
+  self,
+  root: Node,
+  children: fn(Node) -> List<Node>,
+  is_solution: fn(Node) -> Bool,
+  cost: fn(Node) -> Cost,
+  budget: Int,
+  limit: Int,
+) -> Bool {
+  opaque
+
+  (@total is :exact(_)) == fits(root, children, budget)
+    and (if @total is :exact(_) {
+      @is_whole_count(root, children, is_solution, cost)
+    } else {
+      @is_mean_of_probes() and @levels.size <= limit + 1
+    })
+    and @counts_top(root, children, is_solution, cost, budget, limit)
+    and (every probe in @probes {
+      probe.keeps_rules(root, children, is_solution, cost, budget, limit)
+    })
+    and (@total is :cut_off(_)) == (@has_cut_off_trial or @probes.any(probe => probe.is_cut_off))
+    and (not @has_cut_off_trial or row_at(root, children, limit + 1).size > 0)
+    and @warns_truly()
+}
+
+spec fn Report.is_whole_count<Node: Exact>(
+  self,
+  root: Node,
+  children: fn(Node) -> List<Node>,
+  is_solution: fn(Node) -> Bool,
+  cost: fn(Node) -> Cost,
+) -> Bool {
+  row_at(root, children, @levels.size - 1).size > 0
+    and row_at(root, children, @levels.size).size == 0
+    and @total_reached().are_those_of(nodes_above(root, children, @levels.size), is_solution, cost)
+    and @levels.all(level => level.source is :counted)
+    and @probes.is_empty()
+    and @warnings.is_empty()
+}
+
+pub spec fn Report.is_mean_of_probes(self) -> Bool {
+  every measure: Measure {
+    @total_reached().get(measure).is_mean(@probed_sum(measure), @probes.size)
+  }
+}
+
+// The top is counted as far down as the budget and the limit allow, and each counted level is true.
+pub spec fn Report.counts_top<Node: Exact>(
+  self,
+  root: Node,
+  children: fn(Node) -> List<Node>,
+  is_solution: fn(Node) -> Bool,
+  cost: fn(Node) -> Cost,
+  budget: Int,
+  limit: Int,
+) -> Bool {
+  (every depth, level in @levels {
+    if level.source is :counted {
+      level.figures.are_those_of(row_at(root, children, depth), is_solution, cost)
+    }
+  })
+    and every depth in 0..=limit {
+      if row_at(root, children, depth).size > 0
+          and nodes_above(root, children, depth + 1).size <= budget {
+        depth < @levels.size and @levels[depth].source is :counted
+      }
     }
 }
 

@@ -11,12 +11,15 @@ import ./amount
 import ./prober { Prober }
 import ./report
 import ./survey { Survey, exact_report }
-import ./tally { Facts }
+import ./tally { Facts, added }
 import ./target
 import ./top { count_top }
 import ./truth {
-  branches_uniformly, covers, covers_seen, fits, is_tally_of, nodes_above, row_at, sees_all,
+  are_true, branches_uniformly, covers_seen, ends_at, fits, is_tally_of, nodes_above, row_at,
+  sees_all, true_amount, true_levels_add_up,
 }
+
+part proofs/sizeup
 
 pub type Amount = amount.Amount
 pub type Cost = tally.Cost
@@ -146,6 +149,7 @@ pub fn estimate<Node: Owned + Copy, Category: Key + Owned + Copy, E>(
 
   var opened = open(root, children, is_solution, cost, category, options)
   opened.add_probes(options.probes, children, edit rng, is_solution, cost, category)
+  proof opened.reports_truly(root, children, is_solution, cost)
   opened.report() else panic("the tree is counted, or has a probe")
 }
 
@@ -162,6 +166,48 @@ type State<Node: Owned + Copy, Category: Key + Owned + Copy> =
   | exact(List<Tally>)
   | probed(Prober<Node, Category>, Survey)
 
+pub spec fn OpenEstimate.is_exact(self) -> Bool { @state is :exact(_) }
+
+pub spec fn OpenEstimate.probes(self) -> [Probe] {
+  if @state is :probed(_, survey) { survey.probes } else { [] }
+}
+
+pub spec fn OpenEstimate.has_cut_off_trial(self) -> Bool {
+  @state is :probed(_, survey) and survey.has_cut_off_trial
+}
+
+// It has the options, the probes and the label that it had before, and may have more probes.
+pub spec fn OpenEstimate.goes_on_from(self, before: OpenEstimate<Node, Category>) -> Bool {
+  @options == before.options
+    and @is_exact() == before.is_exact()
+    and @probes().size >= before.probes().size
+    and identical(@probes()[..before.probes().size], before.probes())
+    and (@has_cut_off_trial() or not before.has_cut_off_trial())
+}
+
+// All that it holds came from this tree. `open` makes that so, and each later call keeps it so.
+pub spec fn OpenEstimate.is_of(
+  self,
+  root: Node,
+  children: fn(Node) -> List<Node>,
+  is_solution: fn(Node) -> Bool,
+  cost: fn(Node) -> Cost,
+) -> Bool {
+  match @state {
+    :exact(counted) => fits(root, children, @options.exact_budget)
+      and are_true(counted, root, children, node => Facts {
+        is_solution: is_solution(node),
+        cost: cost(node),
+      })
+      and row_at(root, children, counted.size - 1).size > 0
+      and row_at(root, children, counted.size).size == 0
+    :probed(prober, survey) => identical(prober.root, root)
+      and prober.budget == @options.exact_budget
+      and prober.depth_limit == @options.depth_limit
+      and prober.is_true_with(survey, children, is_solution, cost)
+  }
+}
+
 // Does the exact count that `estimate` would, and sends no probes.
 pub fn open<Node: Owned + Copy, Category: Key + Owned + Copy, E>(
   root: Node,
@@ -171,12 +217,20 @@ pub fn open<Node: Owned + Copy, Category: Key + Owned + Copy, E>(
   category: fn(Node) -> Category = one_category,
   options: Options = Options {},
 ) -> OpenEstimate<Node, Category> fails E {
+  claim if succeeds { result.is_of(root, children, is_solution, cost) }
+  claim if succeeds {
+    result.options == options and result.probes().is_empty() and not result.has_cut_off_trial()
+  }
+
   var top = count_top(root, options.exact_budget, children, node => {
     Facts { is_solution: is_solution(node), cost: cost(node) }
   })
 
   frontier = top.frontier.take() else return OpenEstimate { options, state: :exact(top.levels) }
-  prober = Prober(root, frontier, top.levels.size, options.depth_limit, is_solution, cost, category)
+  prober = Prober(
+    root, frontier, top.levels.size, options.exact_budget, options.depth_limit, is_solution, cost,
+    category,
+  )
 
   // The count goes on past the depth limit, in case the whole tree fits. This one didn't.
   survey = Survey(top.levels.first_items(options.depth_limit + 1))
@@ -194,8 +248,26 @@ pub fn OpenEstimate.add_probes<Node: Owned + Copy, Category: Key + Owned + Copy,
   cost: fn(Node) -> Cost,
   category: fn(Node) -> Category,
 ) fails E {
+  claim @goes_on_from(old self) and @has_cut_off_trial() == (old self).has_cut_off_trial()
+  claim Prober.send.calls.size <= count
+  claim if @is_exact() { identical(self, old self) and Prober.send never called }
+  claim if succeeds and not @is_exact() { @probes().size == (old self).probes().size + count }
+  claim every root: Node {
+    if (old self).is_of(root, children, is_solution, cost) {
+      @is_of(root, children, is_solution, cost)
+    }
+  }
+
   if edit @state is :probed(prober, survey) {
-    for _ in 0..count {
+    spec before = survey
+    for sent in 0..count {
+      invariant Prober.send.calls.size == sent and survey.probes.size == before.probes.size + sent
+      invariant identical(survey.probes[..before.probes.size], before.probes)
+      invariant survey.has_cut_off_trial == before.has_cut_off_trial
+      invariant if prober.is_true_with(before, children, is_solution, cost) {
+        prober.is_true_with(survey, children, is_solution, cost)
+      }
+
       prober.send(edit survey, children, edit rng, is_solution, cost, category)
     }
   }
@@ -217,6 +289,58 @@ pub fn OpenEstimate.reach<Node: Owned + Copy, Category: Key + Owned + Copy, E>(
 ) -> Outcome fails E {
   require target.allowance / 3 >= @options.probes
 
+  // Whether or not it fails, it sends no more probes than its allowance, and loses none.
+  claim Prober.send.calls.size <= target.allowance
+  claim @goes_on_from(old self)
+
+  // An exact count meets any target, with no trial.
+  claim if @is_exact() {
+    succeeds
+      and result.is_met
+      and result.trial is none
+      and identical(self, old self)
+      and Prober.send never called
+  }
+
+  // Otherwise the trial alone decides how many probes the estimate gains.
+  claim if succeeds and not @is_exact() {
+    gain = @probes().size - (old self).probes().size
+    result.trial is some(trial)
+      and target.is_finished_by(trial, @options.probes)
+      and gain
+        == if target.accepts(trial) {
+          2 * trial.probes.size
+        } else {
+          target.allowance - trial.probes.size
+        }
+  }
+
+  claim if succeeds and result.trial is some(trial) {
+    @has_cut_off_trial()
+      == ((old self).has_cut_off_trial() or trial.probes.any(probe => probe.is_cut_off))
+  }
+
+  claim if succeeds and result.trial is some(trial) {
+    @report() is some(found) and result.is_met == (target.accepts(trial) and target.accepts(found))
+  }
+
+  // The estimate's reports still keep the rules, and so does the trial's.
+  claim every root: Node {
+    if (old self).is_of(root, children, is_solution, cost) {
+      @is_of(root, children, is_solution, cost)
+    }
+  }
+
+  claim if succeeds and result.trial is some(trial) {
+    every root: Node {
+      if (old self).is_of(root, children, is_solution, cost) {
+        trial.keeps_rules(
+          root, children, is_solution, cost, @options.exact_budget, @options.depth_limit,
+        )
+      }
+    }
+  }
+
   :probed(prober, survey) = edit @state else return Outcome { is_met: true, trial: none }
   trial = prober.run_trial(
     edit survey,
@@ -236,6 +360,11 @@ pub fn OpenEstimate.reach<Node: Owned + Copy, Category: Key + Owned + Copy, E>(
 
 // Returns the report of the probes so far. A tree over the budget has none until it has a probe.
 pub fn OpenEstimate.report(self) -> Report? {
+  claim (result is none) == (not @is_exact() and @probes().is_empty())
+  claim if result is some(found) {
+    identical(found.probes, @probes()) and found.has_cut_off_trial == @has_cut_off_trial()
+  }
+
   match @state {
     :exact(counted) => exact_report(counted)
     :probed(_, survey) => if survey.probes.is_empty() { none } else { survey.report() }

@@ -9,7 +9,7 @@ part proofs/survey
 pub type Survey {
   pub readonly counted: List<Tally>,
   counted_total: Tally,
-  probed: List<LevelSum> = [],
+  pub readonly probed: List<LevelSum> = [],
   pub readonly probes: List<Probe> = [],
   pub readonly has_cut_off_trial: Bool = false,
 }
@@ -18,12 +18,13 @@ pub type Survey {
   }
 
 // The sum of the probes' estimates for one depth, and how many of them reached it.
-data LevelSum { sum: Tally, reached: Size }
+pub data LevelSum { sum: Tally, reached: Size }
 
 pub fn Survey.new(counted: [Tally]) -> Survey {
   require not counted.is_empty()
 
   claim identical(result.counted, counted) and result.probes.is_empty() and result.probed.is_empty()
+  claim not result.has_cut_off_trial
 
   Survey { counted, counted_total: total_of(counted) }
 }
@@ -31,6 +32,7 @@ pub fn Survey.new(counted: [Tally]) -> Survey {
 pub fn Survey.add(edit self, descent: Descent) {
   claim identical(@counted, old @counted)
     and @probed.size == max(old @probed.size, descent.levels.size)
+  claim @has_cut_off_trial == old @has_cut_off_trial
   claim @probes.size == old @probes.size + 1 and identical(@probes[..old @probes.size], old @probes)
   claim @probes[old @probes.size].is_cut_off == descent.is_cut_off
   claim @probes[old @probes.size].depth == @counted.size + descent.levels.size - 1
@@ -62,7 +64,7 @@ pub fn Survey.report(self) -> Report {
   claim identical(result.probes, @probes) and result.levels.size == @counted.size + @probed.size
   claim starts_with_counts(result.levels, @counted)
   claim every level in result.levels[@counted.size..] { level.source is :probed(_) }
-  claim result.total is not :exact(_)
+  claim result.total is not :exact(_) and result.has_cut_off_trial == @has_cut_off_trial
   claim (result.total is :cut_off(_))
     == (@has_cut_off_trial or @probes.any(probe => probe.is_cut_off))
   claim every measure: Measure {
@@ -113,6 +115,7 @@ fn Survey.warning(self, measure: Measure) -> Warning? {
 
 pub fn exact_report(counted: [Tally]) -> Report {
   claim result.total is :exact(_) and result.probes.is_empty() and result.warnings.is_empty()
+  claim not result.has_cut_off_trial
   claim result.levels.size == counted.size and starts_with_counts(result.levels, counted)
   claim every measure: Measure {
     result.total_reached().get(measure).is_exactly(added(counted, measure))

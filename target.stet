@@ -28,6 +28,13 @@ pub fn Target.accepts(self, report: Report) -> Bool {
 // A trial gets a third of the allowance at most, which leaves twice as many for the estimate.
 internal fn Target.trial_limit(self) -> Int { @allowance / 3 }
 
+// A trial that started with `first` probes may stop here: it's within a third of the allowance, and
+// it's on target or twice its probes wouldn't be.
+pub spec fn Target.is_finished_by(self, trial: Report, first: Int) -> Bool {
+  sent = trial.probes.size
+  first <= sent and 3 * sent <= @allowance and (@accepts(trial) or 6 * sent > @allowance)
+}
+
 // How many fresh probes the estimate gains. It depends on the trial alone, and not on the
 // estimate's own figures, which is what keeps those right on average.
 internal fn Target.gain_after(self, trial: Report) -> Int {

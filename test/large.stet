@@ -27,15 +27,17 @@ fn run(name: Str, width: Size, kinds: Int, options: Options) {
   Console.print("{name}: {nodes} nodes in {Clock.monotonic() - start}")
 }
 
-fn full_tree(depth: Int) -> List<Int> {
-  if depth < 20 { [depth + 1, depth + 1] } else { [] }
+data Node { depth: Int }
+
+fn full_tree(node: Node) -> List<Node> {
+  if node.depth < 20 { List.filled(2, Node { depth: node.depth + 1 }) } else { [] }
 }
 
 // The tree has no solutions, so the trial doubles as far as it may, and the allowance is used up.
 fn run_open() {
   name = "100,000 lots of one probe, and then an allowance of 300,000"
   start = Clock.monotonic()
-  var rng = random.new(1), opened = sizeup.open(0, full_tree)
+  var rng = random.new(1), opened = sizeup.open(Node { depth: 0 }, full_tree)
   for _ in 0..100_000 {
     opened.add_probes(1, full_tree, edit rng, no_solutions, unit_cost, one_category)
   }
