@@ -53,6 +53,7 @@ fn report_after(
 
   var opened = open(0, children, is_solution, cost, category, options)
   for step in steps {
+    // Each call leaves the estimate true to its tree, so there can be any number of them.
     invariant opened.options == options and opened.is_of(0, children, is_solution, cost)
 
     match step {

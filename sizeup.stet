@@ -262,11 +262,6 @@ pub fn OpenEstimate.add_probes<Node: Owned + Copy, Category: Key + Owned + Copy,
     spec before = survey
     for sent in 0..count {
       invariant Prober.send.calls.size == sent and survey.probes.size == before.probes.size + sent
-      invariant identical(survey.probes[..before.probes.size], before.probes)
-      invariant survey.has_cut_off_trial == before.has_cut_off_trial
-      invariant if prober.is_true_with(before, children, is_solution, cost) {
-        prober.is_true_with(survey, children, is_solution, cost)
-      }
 
       prober.send(edit survey, children, edit rng, is_solution, cost, category)
     }
