@@ -45,6 +45,61 @@ That's 1.14e24 ns.
 
 demo/main.stet does the same for the n queens puzzle, and turns the cost into days or years. Build it with `stet build demo/main.stet -o tmp/demo`.
 
+## Go on probing, or probe to a target
+`open` does the exact count once, and leaves the probing to you. With the same `Choice` and `next_choices`:
+
+```stet
+fn is_solution(choice: Choice) -> Bool { choice.sum == 1000 }
+fn cost(_choice: Choice) -> sizeup.Cost { 20 }
+fn category(choice: Choice) -> Int { choice.sum / 25 }
+
+fn main() {
+  var rng = random.new(1)
+  var search = sizeup.open(Choice { last: 0, sum: 0 }, next_choices, is_solution, cost, category)
+
+  // Add probes in lots, and read the report whenever you like.
+  for lot in [400, 600] {
+    search.add_probes(lot, next_choices, edit rng, is_solution, cost, category)
+    if search.report() is some(report) { Console.print("{report}") }
+  }
+
+  // Or ask for the solutions to 2%, with no more than 30,000 further probes.
+  target = sizeup.Target { measure: :solutions, error: 0.02, allowance: 30_000 }
+  outcome = search.reach(target, next_choices, edit rng, is_solution, cost, category)
+  Console.print(if outcome.is_met { "The target was met." } else { "The target was missed." })
+  if search.report() is some(report) { Console.print("{report}") }
+}
+```
+```text
+Estimated from 400 probes, which reached depth 100:
+  nodes: 5.73e22 (standard error 2.3%)
+  solutions: 6.12e20 (standard error 5.7%)
+  cost: 1.15e24 (standard error 2.3%)
+Estimated from 1,000 probes, which reached depth 100:
+  nodes: 5.72e22 (standard error 1.4%)
+  solutions: 6.38e20 (standard error 3.6%)
+  cost: 1.14e24 (standard error 1.4%)
+The target was met.
+Estimated from 9,000 probes, which reached depth 100:
+  nodes: 5.64e22 (standard error 0.4%)
+  solutions: 6.33e20 (standard error 1.1%)
+  cost: 1.13e24 (standard error 0.4%)
+```
+
+`open` takes what `estimate` does, apart from the generator. Stet can't keep a closure, so `add_probes` and `reach` take your functions again, and those have to give the same answers as before. For one that you left out of `open`, pass `sizeup.no_solutions`, `sizeup.unit_cost` or `sizeup.one_category`. Keep to one generator, since a new one with the same seed would repeat the same probes. Lots then give the same report as one call of `estimate`.
+
+`report()` is none until there's a probe, unless the tree fits the budget. Such a tree never gets a probe, and meets any target with no trial. If `children` fails, the failure is passed on, the probes that had finished stay, and you can go on.
+
+A report is on target if the measure's standard error is no more than `error`, which is above 0, and no probe dominates that measure. With no standard error, it isn't. `reach` works in two stages, which together send no more probes than the `allowance`. That has to be at least three times the options' `probes`.
+1. A trial starts with the options' `probes`. It doubles its total until it's on target, or doubling would take it past a third of the allowance. Its report is `outcome.trial`, and its probes never enter the estimate's figures.
+2. The estimate gains twice as many fresh probes as the trial had if that got on target, and otherwise the rest of the allowance. `outcome.is_met` says that both reports are on target.
+
+Once a trial's probe has been cut off, the estimate's total is labeled `:cut_off` from then on, even if the request failed. The label doesn't affect `is_met`.
+
+There are two limits:
+- **Stopping because of what the figures show, or by the clock, can skew them.** They look steadiest before a rare, large subtree is found, and the clock tends to run out during a long probe. So choose your lots in advance, or ask for one target and keep the estimate whether it's met or missed. Asking again until it's met is stopping by the figures too.
+- **A target can be met while every probe has missed a large subtree.** The standard error only knows what the probes saw.
+
 ## What you pass
 `estimate(root, children, edit rng)` needs nothing more. A node is any value that can be copied and holds no borrows. If `children` fails, so does `estimate`, which is a way to cancel it. The rest is optional:
 
@@ -62,11 +117,12 @@ The depth limit bounds the estimate, and not the nodes that your functions are g
 ## What you get
 | In the report | What it is |
 |-|-|
-| `total` | The `nodes`, `solutions` and `cost`, inside a label. `:exact` means that the tree has no more nodes than the budget. `:cut_off` means that a probe was stopped by the depth limit, so the figures leave out what's below it. Otherwise it's `:estimated` |
+| `total` | The `nodes`, `solutions` and `cost`, inside a label. `:exact` means that the tree has no more nodes than the budget. `:cut_off` means that a probe, or a trial's, was stopped by the depth limit, so the figures leave out what's below it. Otherwise it's `:estimated` |
 | `total_reached()` | Those figures, whatever their label |
 | `levels` | The same figures for each depth that was reached, with the root at 0. Each says whether it was counted, or how many probes reached it |
 | `warnings` | One for each of nodes, solutions and cost of which a single probe supplies more than half |
 | `probes`, `cut_off_count()` | Each probe's own totals, its depth and whether it was cut off, and how many were |
+| `has_cut_off_trial` | Whether a trial for this estimate had a probe cut off. The text says so too |
 | `relative_error(:nodes)` | A total's standard error, as a fraction of it. Also `:solutions` and `:cost` |
 | `"{report}"`, `depth_table()` | A summary, and the levels as a table |
 
@@ -77,21 +133,25 @@ In a tree that's over the budget, the exact count stops while it's listing some 
 Probes know nothing of a subtree that all of them miss. If rare branches hold most of your tree, the estimate is usually too low, and may come with a small error and no warning. Give such branches a category of their own. For the same reason, an estimate of 0 solutions doesn't mean that there are none, and `:estimated` doesn't mean that the tree ends above the depth limit, or at all.
 
 ## What's proved, and what's tested
-The claims are at the top of `estimate` in sizeup.stet, and compare its report with the tree itself, as truth.stet defines it. They hold whatever the random numbers are.
+The claims are at the top of `estimate` in sizeup.stet, and compare its report with the tree itself, as truth.stet defines it. `Report.keeps_rules` gathers them for the reports of open estimates and trials, and `add_probes` and `reach` have claims of their own. They hold whatever the random numbers are.
 
 Proved:
 - A report is labeled `:exact` if the tree fits the budget, and never otherwise. Its nodes, solutions and cost are then true, in all and at each depth.
 - Any other report counts the top depths that fit the budget together, down to the depth limit. A depth that says it was counted has its true figures.
 - With uniform branching, every probe gives the true node count down to the depth limit. It gives the true cost too if the nodes at each depth all cost the same, and likewise for solutions.
-- A probe is marked as cut off only at the depth limit, and only if the tree goes on below it. Any other probe ends at a depth that has a leaf. The total is labeled `:cut_off` exactly when a probe is marked, and there's no level below the limit unless the report is exact.
+- A probe is marked as cut off only at the depth limit, and only if the tree goes on below it. Any other probe ends at a depth that has a leaf. The total is labeled `:cut_off` exactly when a probe is marked or a trial's was, and there's no level below the limit unless the report is exact.
 - An estimate has all the probes that you asked for, and its total is the exact mean of theirs. `rounded()` gives the nearest whole number.
 - No probe gives fewer nodes, fewer solutions or less cost than there is in the nodes that the exact count listed down to the depth limit, so neither does their mean.
 - If the exact count listed every node down to the depth limit, every probe gives their true nodes, solutions and cost.
 - Nodes, solutions and cost each get a warning exactly when one probe supplies more than half of the total, with no credit for the depths that were counted in full. The warning names that probe.
 - Inside a probe, merging adds a node's whole weight to its category, and leaves the other categories alone. A step down gives a total weight of each parent's weight times its number of children.
+- All of that holds for an open estimate's report after any lots and requests, and for each trial's report.
+- Opening leaves no probes, a lot adds just as many as you asked for, and no call changes the earlier ones. There's a report exactly when the tree fits the budget or has a probe. A tree that fits gets no probe, and meets any target with no trial.
+- A request sends no more probes than its allowance. Its trial has at least the options' number and at most a third of the allowance, and stops only when it's on target or can't double. The estimate gains twice the trial's number if that's on target, and otherwise the rest of the allowance. The target is met exactly when both reports are on target.
+- A trial labels the estimate exactly when one of its probes is cut off, and no later call removes the label.
 
 Where the proofs stop:
-- They're checked for a tree of any shape whose nodes and categories are Ints (proved.stet), and for the trees of the demo and test/large.stet. They take your functions to give the same answer each time, and not to fail.
+- They're checked for a tree of any shape whose nodes and categories are Ints (proved.stet), and for the trees of the demo and test/large.stet. They take your functions to give the same answer each time, in every call, and not to fail.
 - They cover the calls that return, and don't show that a call ends or never panics. They assume the claims of std and `big`.
 
 Only tested:
@@ -100,7 +160,10 @@ Only tested:
 - A probe is marked as cut off whenever the limit shortened it, even if the tree has a leaf at that depth too.
 - The figures for the depths that were probed, including that the listed nodes are shown at their own depth, and that the levels add up to the total.
 - The listed nodes are tallied once for an estimate, and not by each probe.
-- A seed repeats its report, and a failure in `children` is passed on.
+- Lots give the same report as a single call with the same seed, however often it's read.
+- A target leaves the estimate right on average. On generated trees, the trial and the probes that the estimate gains have to match separate calls of `estimate`, and one skewed tree's mean is checked over 20,000 seeds.
+- Whether a report is on target, and that a trial doubles and stops at the first total that is.
+- A seed repeats its report, and a failure in `children` is passed on. An open estimate then keeps its finished probes and a trial's label, and nothing of the unfinished probe.
 - A warning's share, the standard errors, `to_float()` and the text.
 
-Checked at run time, where it isn't proved: that a cost is 0 or more, that the options are in range, and that no weight or amount is negative. Breaking one of those is a panic.
+Checked at run time, where it isn't proved: that a cost is 0 or more, that the options, a number of probes and a target are in range, and that no weight or amount is negative. Breaking one of those is a panic.

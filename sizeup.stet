@@ -3,6 +3,8 @@
 //
 //     var rng = random.new(1)
 //     report = sizeup.estimate(empty_board, next_boards, edit rng, is_solution: is_full)
+//
+// `open` gives an estimate that can take more probes, or probe until it's as accurate as you ask.
 
 pub module
 
