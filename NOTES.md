@@ -1,8 +1,7 @@
 # Notes
 
 ## Open questions about the spec
-- Is it all right that an open estimate is given your functions again with each call that probes? Stet can't keep a closure, and a function that it can keep couldn't cancel by the clock or count its calls. So those calls take all four, with no defaults, and the generator. Nothing checks that they describe the tree that was opened.
-- Should an allowance that's too small be refused for a tree that fits the budget? The ticket says both that it's refused and that an exact count meets any target. It's refused, as an option out of range is for any tree.
+None.
 
 ## Rules that must always hold
 1. If my tree fits the budget, I get its exact size, labeled exact. Nothing else is labeled exact.
@@ -15,15 +14,17 @@
 8. Adding probes in several lots gives the same report as asking for them all in a single call, with the same seed, however often I read it in between.
 9. Asking for a target leaves my estimate right on average, whether it's met or missed.
 10. A request never sends more probes than its allowance.
+11. A probe never lists the children of more nodes at one depth than the width.
+12. If no probe has more categories at any depth than the width, I get the same report as with no width, with the same seed.
 
-Rules 1 to 7 hold for an open estimate's reports, and a trial's, as they do for a single call's.
+Rules 1 to 7, 11 and 12 hold for an open estimate and a trial as they do for a single call. Rules 1 to 10 hold at any width.
 
 ## Other rules
 - The same tree, options and seed give the same report.
 - A tree that fits the budget is counted to its bottom, even past the depth limit.
 - The nodes that the exact count listed at its last, unfinished depth are tallied exactly, once for an estimate, and every probe includes that tally. Only the rest of that depth is estimated, and probes go on below both parts. The depth still says that it was probed.
 - If that depth is below the depth limit, it adds nothing, and `is_solution` and `cost` aren't asked about its nodes.
-- A probe that finds only leaves at the depth limit isn't cut off. Finding that out lists the children of its nodes at the limit.
+- A probe that finds only leaves at the depth limit isn't cut off. Finding that out lists the children of its nodes at the limit, and only those that the width lets it keep.
 - If the exact count gets past the depth limit and then runs out of budget, every probe is reported as cut off.
 - A probe dominates when it supplies more than half of a total. There's no warning for a single depth.
 - A probe gets no credit for the depths that were counted in full, so one that adds little to them doesn't dominate. It does get credit for the listed nodes of the unfinished depth. A lone probe dominates if it supplies most of the total.
@@ -31,8 +32,12 @@ Rules 1 to 7 hold for an open estimate's reports, and a trial's, as they do for 
 - An estimate can be less than the number of nodes that the probes saw between them, since rule 3 needs the plain average.
 - A probe that ends above a depth counts as 0 in that depth's average.
 - An amount of 10^12 or more is printed to three significant digits, even if it's exact. `rounded()` has all of its digits.
+- An open estimate is given my functions again with each call that probes: all four, with no defaults, and the generator. Nothing checks that they describe the tree that was opened.
+- An allowance that's too small is refused even for a tree that fits the budget, and so is a width below 1.
 - A request for a target always runs a new trial, even if the estimate is on target already. The trial's report has only its own probes, and no label from an earlier trial.
 - If a request fails during its trial, the estimate gains no probes. If it fails later, the estimate keeps those that had finished. Either way, the trial's report is lost.
 - A report's text says that a trial's probe was cut off whether or not any of its own were. `cut_off_count()` counts only its own.
 - A target's standard error has no upper limit. It's compared with the number that `relative_error` gives, and not with the rounded one that's printed.
 - A probe that fails has used up some random numbers, so the probes after it needn't match those of a single call.
+- A probe with more categories at a depth than the width lists the children of exactly as many nodes as the width. A category never has less chance of being one of those than a category that stands for fewer nodes.
+- The width also applies to the nodes that the exact count left unopened. Those that the count opened itself don't use any of it.
