@@ -2,47 +2,9 @@ import big { Integer }
 import random
 import ./dice { Choices }
 import ./model { Color, Model, Sprout }
+import ./odometer { Odometer, small }
 import ./sizeup { Figures, Options }
 import ./top { count_top }
-
-// Dice that give each possible series of outcomes in turn, like an odometer. The probability of the
-// current series is `numerator / denominator`.
-type Odometer { rolls: List<Roll> = [], at: Size = 0, numerator: Int = 1, denominator: Int = 1 }
-data Roll { outcome: Int, count: Int }
-
-Odometer is Dice {
-  fn pick(edit self, count: Choices) -> Int {
-    @denominator *= count
-    @roll(count)
-  }
-
-  fn wins(edit self, part: Integer, whole: Integer) -> Bool {
-    has_won = @roll(2) == 0
-    @numerator *= small(if has_won { part } else { whole.sub(part) })
-    @denominator *= small(whole)
-    has_won
-  }
-}
-
-fn Odometer.roll(edit self, count: Int) -> Int {
-  if @at == @rolls.size { @rolls.push(Roll { outcome: 0, count }) }
-  @at += 1
-  @rolls[@at - 1].outcome
-}
-
-// Returns false once every series has been given.
-fn Odometer.advance(edit self) -> Bool {
-  while @rolls.pop() is some(roll) {
-    if roll.outcome + 1 < roll.count {
-      self = Odometer { rolls: @rolls + [Roll { ..roll, outcome: roll.outcome + 1 }] }
-      return true
-    }
-  }
-
-  false
-}
-
-fn small(n: Integer) -> Int { n.to_int() else panic("these trees are small") }
 
 fn start_of(model: Model, budget: Int) -> Start<Int, Color>? {
   top = count_top(0, budget, node => model.children(node), node => model.facts(node))
@@ -66,10 +28,10 @@ test "over all its possible outcomes, a probe averages the truth" (sprouts: [Spr
   model = Model(sprouts)
   for budget in 1..model.size() {
     start = start_of(model, budget) else panic("the tree is over the budget")
-    var dice = Odometer {}, means = List.filled(model.height() + 1, [0.0; 3])
+    var dice = Odometer(), means = List.filled(model.height() + 1, [0.0; 3])
     loop {
       descent = probe(model, start, 99, edit dice)
-      chance = F64(dice.numerator) / F64(dice.denominator)
+      chance = dice.chance()
       for step, level in descent.levels {
         for i, n in columns(level) { means[start.depth + step][i] += chance * F64(n) }
       }
@@ -154,6 +116,7 @@ type CountingDice { rng: random.Rng, weighings: Int = 0 }
 
 CountingDice is Dice {
   fn pick(edit self, count: Choices) -> Int { @rng.pick(count) }
+  fn pick_large(edit self, count: Integer) -> Integer { @rng.pick_large(count) }
 
   fn wins(edit self, part: Integer, whole: Integer) -> Bool {
     @weighings += 1

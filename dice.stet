@@ -1,4 +1,4 @@
-// The two kinds of random choice that a probe makes. They're a trait so that a test can go through
+// The kinds of random choice that a probe makes. They're a trait so that a test can go through
 // every outcome, and work out the exact average of a probe.
 import big { Integer, Nat }
 import random
@@ -6,6 +6,9 @@ import random
 pub trait Dice {
   // Returns a number from 0 to `count - 1`, each equally likely.
   pick(edit self, count: Choices) -> Int
+
+  // The same, for a count of 1 or more that may be too large for an Int.
+  pick_large(edit self, count: Integer) -> Integer
 
   // Returns true with a probability of exactly `part / whole`, where 0 < part <= whole.
   wins(edit self, part: Integer, whole: Integer) -> Bool
@@ -15,6 +18,10 @@ pub type Choices = Int where it >= 1
 
 pub random.Rng is Dice {
   fn pick(edit self, count: Choices) -> Int { @below(count) }
+
+  fn pick_large(edit self, count: Integer) -> Integer {
+    Integer.from_sign_and_magnitude(false, draw_below(edit self, count.magnitude))
+  }
 
   fn wins(edit self, part: Integer, whole: Integer) -> Bool {
     if part.to_int() is some(small_part) and whole.to_int() is some(small_whole) {

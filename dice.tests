@@ -25,3 +25,17 @@ test "each choice is picked equally often" {
   // That's at least four standard deviations.
   for times in picked { expect (times - 1000).abs() < 120 }
 }
+
+test "a large pick is below its count, and falls in each part of it equally often" {
+  scale = Integer.from_int(1).shl(each(0, 61, 62, 63, 64, 126, 1000))
+  parts = each(1, 3, 8)
+  var rng = random.new(1), picked = List.filled(parts, 0)
+  for _ in 0..1000 * parts {
+    drawn = rng.pick_large(scale.mul_int(parts))
+    part = drawn.div_rounded(scale, :floor)?.to_int() else panic("it's a few times the scale")
+    picked[part] += 1
+  }
+
+  // That's at least four standard deviations.
+  for times in picked { expect (times - 1000).abs() < 120 }
+}
