@@ -31,7 +31,7 @@ pub fn relative_error(values: [Integer]) -> F64? {
   (try scatter.divide_to_float(total_squared.mul_int(values.size - 1))).sqrt()
 }
 
-fn sum_of(values: [Integer]) -> Integer {
+pub fn sum_of(values: [Integer]) -> Integer {
   claim result.value() == values.sum(value => value.value())
 
   var sum = Integer.from_int(0)
