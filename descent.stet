@@ -3,6 +3,7 @@ import big { Integer }
 import ./dice { Dice }
 import ./generation { Generation, are_groups_of, by_category }
 import ./tally { Facts, Measure, Tally, added }
+import ./thinning { Width }
 import ./top { Frontier }
 import ./truth {
   branches_uniformly, ends_at, has_leaf, is_among, is_same_for_all, is_uniform, nodes_above, row_at,
@@ -59,6 +60,7 @@ pub fn Start.descend<Node: Owned + Copy, Category: Key + Owned + Copy, E>(
   self,
   root: ProofOnly<Node>,
   depth_limit: Size,
+  width: Width?,
   children: fn(Node) -> List<Node> fails E,
   facts: fn(Node) -> Facts,
   category: fn(Node) -> Category,
@@ -111,7 +113,7 @@ pub fn Start.descend<Node: Owned + Copy, Category: Key + Owned + Copy, E>(
     }
   }
 
-  unlisted = @sample_unlisted(root, children, category, edit dice)
+  unlisted = @sample_unlisted(root, width, children, category, edit dice)
   first_level = if @depth <= depth_limit {
     @first_tally(root, children, unlisted, facts)
   } else {
@@ -181,7 +183,9 @@ pub fn Start.descend<Node: Owned + Copy, Category: Key + Owned + Copy, E>(
       }
     }
 
+    // The width only limits the listing of children, so every category is tallied first.
     levels.push(level)
+    generation.narrow(width, edit dice)
     spec parents = generation
     generation = generation.next(children, category, edit dice)
     proof if @is_in(root, children) {
@@ -221,6 +225,7 @@ spec fn Start.is_sampled_by(
 fn Start.sample_unlisted<Node: Owned + Copy, Category: Key + Owned + Copy, E>(
   self,
   root: ProofOnly<Node>,
+  width: Width?,
   children: fn(Node) -> List<Node> fails E,
   category: fn(Node) -> Category,
   edit dice: any Dice,
@@ -229,6 +234,7 @@ fn Start.sample_unlisted<Node: Owned + Copy, Category: Key + Owned + Copy, E>(
 
   var parents = Generation<Node, Category>.new()
   parents.merge_groups(@unopened, Integer.from_int(1), edit dice)
+  parents.narrow(width, edit dice)
   unlisted = parents.next(children, category, edit dice)
   proof if @is_in(root, children) {
     unlisted.stays_in_tree(parents, @frontier.unopened, children)

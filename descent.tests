@@ -16,6 +16,7 @@ fn probe(model: Model, start: Start<Int, Color>, limit: Size, edit dice: any Dic
   start.descend(
     proof_only(0),
     limit,
+    none,
     node => model.children(node),
     node => model.facts(node),
     node => model.sprouts[node].color,
@@ -135,6 +136,7 @@ test "a probe weighs each category of a family once at most" (sprouts: [Sprout],
   _ = start.descend(
     proof_only(0),
     model.height(),
+    none,
     node => {
       family = model.children(node)
       allowed += colors_among(model, family)

@@ -3,6 +3,7 @@
 import big { Integer }
 import ./dice { Dice }
 import ./tally { Facts, Measure, Tally }
+import ./thinning { Width, thin }
 import ./truth { families_add_up, is_among, is_same_for_all, share_of, true_amount }
 
 part proofs/generation
@@ -82,6 +83,20 @@ pub fn Generation.merge_groups(
   for category, nodes in groups {
     node = nodes[dice.pick(nodes.size)]
     @merge(category, node, weight.mul_int(nodes.size), edit dice)
+  }
+}
+
+// Keeps no more members than the width, and passes the others' weight on to them. If there's
+// nothing to drop, it uses no random numbers, so a width that's never exceeded changes no report.
+pub fn Generation.narrow(edit self, width: Width?, edit dice: any Dice) {
+  most = width else return
+  if @members.size <= most { return }
+
+  var ranked = replace(edit @members, Map()).into_list()
+  ranked.sort_with((a, b) => a.1.weight.compare(b.1.weight) > 0)
+  for survivor in thin(ranked.map(entry => entry.1.weight), most, edit dice) {
+    (category, member) = ranked[survivor.at]
+    @merge(category, member.node, survivor.weight, edit dice)
   }
 }
 

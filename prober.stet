@@ -5,6 +5,7 @@ import ./report { Report }
 import ./survey { Survey }
 import ./tally { Cost, Facts, Measure, Tally, added }
 import ./target { Target }
+import ./thinning { Width }
 import ./top { Frontier, tally_each }
 import ./truth {
   are_true, branches_uniformly, deeper_has_more, fits, is_tally_of, nodes_above, row_at, sees_all,
@@ -19,6 +20,7 @@ pub type Prober<Node: Owned + Copy, Category: Key + Owned + Copy> {
   pub readonly start: Start<Node, Category>,
   pub readonly budget: ProofOnly<Int>,
   pub readonly depth_limit: Size,
+  pub readonly width: Width?,
 }
 
 // The prober starts where the budget ran out, and the survey has only the true count and probes
@@ -55,6 +57,7 @@ pub fn Prober.new(
   depth: Size,
   budget: Int,
   depth_limit: Size,
+  width: Width?,
   is_solution: fn(Node) -> Bool,
   cost: fn(Node) -> Cost,
   category: fn(Node) -> Category,
@@ -67,7 +70,7 @@ pub fn Prober.new(
   }
 
   start = Start(frontier, listed_tally, depth, category)
-  Prober { root: proof_only(root), start, budget: proof_only(budget), depth_limit }
+  Prober { root: proof_only(root), start, budget: proof_only(budget), depth_limit, width }
 }
 
 // Adds one probe to the survey, or nothing if it fails.
@@ -95,6 +98,7 @@ pub fn Prober.send<Node: Owned + Copy, Category: Key + Owned + Copy, E>(
   descent = @start.descend(
     @root,
     @depth_limit,
+    @width,
     children,
     node => Facts { is_solution: is_solution(node), cost: cost(node) },
     category,

@@ -50,13 +50,18 @@ pub data Options {
 
   // The deepest depth that's estimated, where the root's is 0. It ends a probe of an endless tree.
   depth_limit: Size = 1000,
+
+  // The most nodes whose children one probe may list at any one depth. None means no limit. A probe
+  // with more categories than this favors those that stand for the most nodes.
+  width: Positive? = none,
 }
 
 // Estimates the nodes, solutions and cost of the tree under `root`, in all and at each depth.
 //
 // At each depth, a probe keeps one node for each `category`. Any categories give estimates that are
 // right on average, and they're steadiest when nodes of a category have subtrees of similar size.
-// A probe's work grows with the number of categories at a depth, so keep to tens or hundreds.
+// A probe's work grows with the number of categories at a depth, so keep to tens or hundreds, or
+// set the options' `width`.
 //
 // If `children` fails, this stops and passes the failure on, which is also a way to cancel it.
 pub fn estimate<Node: Owned + Copy, Category: Key + Owned + Copy, E>(
@@ -230,8 +235,8 @@ pub fn open<Node: Owned + Copy, Category: Key + Owned + Copy, E>(
 
   frontier = top.frontier.take() else return OpenEstimate { options, state: :exact(top.levels) }
   prober = Prober(
-    root, frontier, top.levels.size, options.exact_budget, options.depth_limit, is_solution, cost,
-    category,
+    root, frontier, top.levels.size, options.exact_budget, options.depth_limit, options.width,
+    is_solution, cost, category,
   )
 
   // The count goes on past the depth limit, in case the whole tree fits. This one didn't.
