@@ -1,7 +1,7 @@
 import big { Integer }
 import random
 import ./dice { Choices }
-import ./model { Color, Model, Sprout }
+import ./model { Color, Model, Sprout, color_widths }
 import ./odometer { Odometer, small }
 import ./sizeup { Figures, Options }
 import ./top { count_top }
@@ -12,11 +12,17 @@ fn start_of(model: Model, budget: Int) -> Start<Int, Color>? {
   Start(frontier, model.tally(frontier.listed), top.levels.size, node => model.sprouts[node].color)
 }
 
-fn probe(model: Model, start: Start<Int, Color>, limit: Size, edit dice: any Dice) -> Descent {
+fn probe(
+  model: Model,
+  start: Start<Int, Color>,
+  limit: Size,
+  width: Width?,
+  edit dice: any Dice,
+) -> Descent {
   start.descend(
     proof_only(0),
     limit,
-    none,
+    width,
     node => model.children(node),
     node => model.facts(node),
     node => model.sprouts[node].color,
@@ -27,11 +33,12 @@ fn probe(model: Model, start: Start<Int, Color>, limit: Size, edit dice: any Dic
 // The outcomes double with each node, so the trees have ten.
 test "over all its possible outcomes, a probe averages the truth" (sprouts: [Sprout; 9]) {
   model = Model(sprouts)
+  width = each(color_widths)
   for budget in 1..model.size() {
     start = start_of(model, budget) else panic("the tree is over the budget")
     var dice = Odometer(), means = List.filled(model.height() + 1, [0.0; 3])
     loop {
-      descent = probe(model, start, 99, edit dice)
+      descent = probe(model, start, 99, width, edit dice)
       chance = dice.chance()
       for step, level in descent.levels {
         for i, n in columns(level) { means[start.depth + step][i] += chance * F64(n) }
@@ -55,13 +62,14 @@ fn columns(tally: Tally) -> [Int; 3] {
 test "a limit only shortens a probe, and it's cut off if so" (sprouts: [Sprout], seed: u8) {
   model = Model(sprouts)
   start = start_of(model, 1 + Int(seed) % model.size()) else return
+  width = each(color_widths)
   var rng = random.new(seed)
-  whole = probe(model, start, model.height(), edit rng)
+  whole = probe(model, start, model.height(), width, edit rng)
   expect not whole.is_cut_off
 
   for limit in 0..model.height() {
     rng = random.new(seed)
-    short = probe(model, start, limit, edit rng)
+    short = probe(model, start, limit, width, edit rng)
     expect short.levels == whole.levels.first_items(max(0, limit + 1 - start.depth))
     expect short.is_cut_off == (short.levels.size < whole.levels.size)
   }
@@ -71,10 +79,12 @@ test "a limit only shortens a probe, and it's cut off if so" (sprouts: [Sprout],
 // over to it, by showing that it sends those same probes and reports their plain mean.
 test "an estimate is the mean of those probes" (sprouts: [Sprout], seed: u8, limit: u8) {
   model = Model(sprouts)
-  options = Options { exact_budget: 1 + Int(seed) % model.size(), probes: 4, depth_limit: limit }
+  width = each(color_widths)
+  exact_budget = 1 + Int(seed) % model.size()
+  options = Options { exact_budget, probes: 4, depth_limit: limit, width }
   start = start_of(model, options.exact_budget) else return
   var rng = random.new(seed)
-  descents = List.filled_by(4, _ => probe(model, start, limit, edit rng))
+  descents = List.filled_by(4, _ => probe(model, start, limit, width, edit rng))
   counted = List.filled_by(min(start.depth, Int(limit) + 1), d => model.tally(model.nodes_at(d)))
   paths = descents.map(descent => counted + descent.levels)
 

@@ -1,10 +1,13 @@
 // Small trees for tests, and their true sizes, which are worked out without the package's code.
 import big { Integer }
 import random
-import ./sizeup { OpenEstimate, Options, Outcome, ProbeCount, Report, Target }
+import ./sizeup { OpenEstimate, Options, Outcome, Positive, ProbeCount, Report, Target }
 import ./tally { Facts, Tally }
 
 pub type Color = red | green | blue
+
+// With three colors, these are the widths that can make a difference.
+pub const color_widths: [Positive?; 3] = [none, 1, 2]
 
 // One generated node. `parent` picks one of the nodes before it.
 pub data Sprout { parent: u8, is_solution: Bool, cost: u8, color: Color }

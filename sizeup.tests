@@ -1,5 +1,5 @@
 import big { Integer }
-import ./model { Model, Sprout, tally_of }
+import ./model { Model, Sprout, color_widths, tally_of }
 
 type Few = Int where 1 <= it <= 12
 type Width = Int where 1 <= it <= 5
@@ -29,7 +29,8 @@ test "any other is probed, and its report adds up" (sprouts: [Sprout], budget: F
   model = Model(sprouts)
   if model.size() <= budget { return }
   depth_limit = limit - 1
-  found = model.estimate(Options { exact_budget: budget, probes: 7, depth_limit }, limit)
+  width = each(color_widths)
+  found = model.estimate(Options { exact_budget: budget, probes: 7, depth_limit, width }, limit)
   expect found.total is not :exact(_) and found.probes.size == 7
   expect (found.total is :cut_off(_)) == (found.cut_off_count() > 0)
   expect found.levels.size <= min(depth_limit, model.height()) + 1
@@ -104,13 +105,14 @@ test "with uniform branching, every probe is right" (widths: [Width], budget: Fe
     truth = truth.add(level)
   }
 
+  most: Positive? = each(none, 1, 2, 4)
   var rng = random.new(budget)
   found = estimate(
     (0, 0),
     node => uniform_children(node, widths),
     edit rng,
     category: node => node.1 % kinds,
-    options: Options { exact_budget: budget, probes: 3, depth_limit: widths.size },
+    options: Options { exact_budget: budget, probes: 3, depth_limit: widths.size, width: most },
   )
 
   expect found.total is not :cut_off(_) and found.total_reached().nodes.rounded() == truth
@@ -119,7 +121,8 @@ test "with uniform branching, every probe is right" (widths: [Width], budget: Fe
 
 test "an endless tree is cut off, with a count far beyond a float's range" {
   var rng = random.new(1)
-  found = estimate(0, _ => [0, 1, 2], edit rng, category: n => n, options: Options { probes: 2 })
+  options = Options { probes: 2, width: each(none, 2) }
+  found = estimate(0, _ => [0, 1, 2], edit rng, category: n => n, options: options)
   expect found.cut_off_count() == 2 and found.levels.size == 1001
   :cut_off(total) = found.total else panic("it should be cut off")
 
@@ -157,10 +160,11 @@ fn is_at_least(figures: Figures, least: Tally) -> Bool {
 test "no figure is below the nodes that the exact count saw" (sprouts: [Sprout], limit: Few) {
   model = Model(sprouts)
   depth_limit = limit - 1
+  width = each(color_widths)
   for exact_budget in 1..=min(model.size(), 12) {
     seen = seen_within(model, exact_budget).filter(node => model.depths[node] <= depth_limit)
     covered = model.tally(seen)
-    found = model.estimate(Options { exact_budget, probes: 3, depth_limit }, exact_budget)
+    found = model.estimate(Options { exact_budget, probes: 3, depth_limit, width }, exact_budget)
     expect is_at_least(found.total_reached(), covered)
     for measure in Measure.all {
       expect found.probes.all(probe => probe.tally.get(measure).compare(covered.get(measure)) >= 0)
@@ -174,13 +178,14 @@ test "no figure is below the nodes that the exact count saw" (sprouts: [Sprout],
 
 test "if the count listed every node to the limit, each probe is true" (sprouts: [Sprout]) {
   model = Model(sprouts)
+  width = each(color_widths)
   for depth_limit in 0..=model.height() + 1 {
     covered = model.nodes().filter(node => model.depths[node] <= depth_limit)
 
     // The count goes over its budget by a family at most, so only these are likely to be enough.
     for exact_budget in max(1, covered.size - 4)..=covered.size {
       if seen_within(model, exact_budget).size < covered.size { continue }
-      found = model.estimate(Options { exact_budget, probes: 3, depth_limit }, exact_budget)
+      found = model.estimate(Options { exact_budget, probes: 3, depth_limit, width }, exact_budget)
       expect found.probes.all(probe => probe.tally == model.tally(covered))
     }
   }

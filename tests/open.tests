@@ -6,7 +6,7 @@ import sizeup {
   unit_cost,
 }
 import tasks
-import /model { Model, Sprout, tally_of }
+import /model { Model, Sprout, color_widths, tally_of }
 
 type Few = Int where 1 <= it <= 12
 type Lot = Int where 0 <= it <= 4
@@ -84,7 +84,7 @@ test "the README's search gives a single call's report after each lot" {
 
 test "lots add up to a single call" (sprouts: [Sprout], lots: Lots, budget: Few, limit: Few) {
   model = Model(sprouts)
-  options = Options { exact_budget: budget, depth_limit: limit - 1 }
+  options = Options { exact_budget: budget, depth_limit: limit - 1, width: each(color_widths) }
   var rng = random.new(limit), opened = model.open(options), probes = 0
   for lot in [0] + lots {
     model.add_probes(edit opened, lot, edit rng)
@@ -319,7 +319,8 @@ test "requests agree with single calls" (
 ) {
   model = Model(sprouts)
   depth_limit = each(2, 1000)
-  options = Options { exact_budget: 1 + Int(seed) % 4, probes: first + 1, depth_limit }
+  width = each(color_widths)
+  options = Options { exact_budget: 1 + Int(seed) % 4, probes: first + 1, depth_limit, width }
   var rng = random.new(seed), replay = random.new(seed), opened = model.open(options)
   var probes = List<sizeup.Probe>(), has_cut_off_trial = false
   for step in steps {
