@@ -64,5 +64,17 @@ fn main() {
   run("100,000 children each", 100_000, 1, Options { probes: 10, depth_limit: 10 })
   run("1,000 children each, 1,000 deep", 1000, 1, Options { probes: 100 })
   run("100 categories", 100, 100, Options { probes: 100, depth_limit: 12 })
+  run("1,000 categories and a width of 10", 1000, 1000, Options {
+    probes: 10,
+    depth_limit: 100,
+    width: 10,
+  })
+
+  run("a million categories and a width of 4", 1_000_000, 1_000_000, Options {
+    probes: 2,
+    depth_limit: 1,
+    width: 4,
+  })
+
   run_open()
 }
