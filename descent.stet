@@ -7,7 +7,7 @@ import ./thinning { Width }
 import ./top { Frontier }
 import ./truth {
   branches_uniformly, ends_at, has_leaf, is_among, is_same_for_all, is_uniform, nodes_above, row_at,
-  share_of, true_amount,
+  row_adds_on, share_of, true_amount,
 }
 
 // A frontier that's sorted by category once, so that a probe can sample it without reading it all.
@@ -66,6 +66,11 @@ pub fn Start.descend<Node: Owned + Copy, Category: Key + Owned + Copy, E>(
   category: fn(Node) -> Category,
   edit dice: any Dice,
 ) -> Descent fails E {
+  // Children are only listed by a step down, which starts from no more nodes than the width.
+  // There's one step to reach the start's depth, and one from each depth that the probe covers.
+  claim before Generation<Node, Category>.next(parents) { parents.is_within(width) }
+  claim if succeeds { Generation.next.calls.size == result.levels.size + 1 }
+
   // It covers nothing below the limit, and it's cut off nowhere else.
   claim if succeeds { result.levels.size <= max(0, depth_limit + 1 - @depth) }
   claim if succeeds and result.is_cut_off { @depth + result.levels.size > depth_limit }
@@ -124,6 +129,7 @@ pub fn Start.descend<Node: Owned + Copy, Category: Key + Owned + Copy, E>(
   var levels = List<Tally>()
   while not generation.members.is_empty() and @depth + levels.size <= depth_limit {
     decreases depth_limit - levels.size
+    invariant Generation.next.calls.size == levels.size + 1
     invariant if @is_in(root, children) {
       generation.is_drawn_from(row_at(root, children, @depth + levels.size))
     }
@@ -167,7 +173,7 @@ pub fn Start.descend<Node: Owned + Copy, Category: Key + Owned + Copy, E>(
 
     proof if @is_in(root, children) and branches_uniformly(root, children, depth_limit) {
       row = row_at(root, children, @depth + levels.size)
-      if @depth + levels.size < depth_limit { generation.has_true_families(row, children) }
+      row_adds_on(root, children, @depth + levels.size, facts)
       prove every measure: Measure {
         if @has_true_tally(facts)
             and is_uniform(root, children, depth_limit, node => share_of(facts(node), measure)) {
@@ -185,11 +191,18 @@ pub fn Start.descend<Node: Owned + Copy, Category: Key + Owned + Copy, E>(
 
     // The width only limits the listing of children, so every category is tallied first.
     levels.push(level)
+    spec tallied = generation
     generation.narrow(width, edit dice)
     spec parents = generation
     generation = generation.next(children, category, edit dice)
     proof if @is_in(root, children) {
-      generation.stays_in_tree(parents, row_at(root, children, @depth + levels.size - 1), children)
+      row = row_at(root, children, @depth + levels.size - 1)
+      parents.stays_in_row(tallied, row)
+      generation.stays_in_tree(parents, row, children)
+      if generation.members.is_empty() { parents.finds_leaf(row, children) }
+      if branches_uniformly(root, children, depth_limit) and @depth + levels.size <= depth_limit {
+        parents.has_true_families(row, children)
+      }
     }
   }
 
@@ -230,13 +243,17 @@ fn Start.sample_unlisted<Node: Owned + Copy, Category: Key + Owned + Copy, E>(
   category: fn(Node) -> Category,
   edit dice: any Dice,
 ) -> Generation<Node, Category> fails E {
+  claim before Generation<Node, Category>.next(from) { from.is_within(width) }
+  claim if succeeds { Generation.next.calls.size == 1 }
   claim if succeeds and @is_in(root, children) { @is_sampled_by(result, root, children) }
 
   var parents = Generation<Node, Category>.new()
   parents.merge_groups(@unopened, Integer.from_int(1), edit dice)
+  spec merged = parents
   parents.narrow(width, edit dice)
   unlisted = parents.next(children, category, edit dice)
   proof if @is_in(root, children) {
+    parents.stays_in_row(merged, @frontier.unopened)
     unlisted.stays_in_tree(parents, @frontier.unopened, children)
     if is_same_for_all(row_at(root, children, @depth - 1), node => children(node).size) {
       parents.has_true_families(@frontier.unopened, children)

@@ -4,7 +4,7 @@ import big { Integer }
 import ./dice { Dice }
 import ./tally { Facts, Measure, Tally }
 import ./thinning { Width, thin }
-import ./truth { families_add_up, is_among, is_same_for_all, share_of, true_amount }
+import ./truth { families_add_up, has_leaf, is_among, is_same_for_all, share_of, true_amount }
 
 part proofs/generation
 
@@ -23,6 +23,10 @@ pub spec fn Generation.weight(self) -> Int {
   claim result >= 0
 
   @members.values().sum(member => member.weight.value())
+}
+
+pub spec fn Generation.is_within(self, width: Width?) -> Bool {
+  if width is some(most) { @members.size <= most } else { true }
 }
 
 pub spec fn Generation.weighted_sum(self, f: fn(Node) -> Int) -> Int {
@@ -48,6 +52,7 @@ pub fn Generation.merge(
   edit dice: any Dice,
 ) {
   claim @weight() == (old self).weight() + weight.value()
+  claim @members.size == (old @members).size + if (old @members).has(old category) { 0 } else { 1 }
   claim @weight_of(old category) == (old self).weight_of(old category) + weight.value()
   claim @members.get(old category) is some(kept)
     and (identical(kept.node, old node)
@@ -86,9 +91,26 @@ pub fn Generation.merge_groups(
   }
 }
 
+pub spec fn Generation.keeps_nodes_of(self, wider: Generation<Node, Category>) -> Bool {
+  opaque
+
+  every _, member in @members {
+    any _, was in wider.members { identical(member.node, was.node) }
+  }
+}
+
 // Keeps no more members than the width, and passes the others' weight on to them. If there's
 // nothing to drop, it uses no random numbers, so a width that's never exceeded changes no report.
 pub fn Generation.narrow(edit self, width: Width?, edit dice: any Dice) {
+  claim @is_within(width)
+  claim if (old @members).size <= (width else Int.max_value()) {
+    identical(self, old self) and identical(dice, old dice)
+  }
+
+  // It loses no weight and invents none, and the nodes that it keeps are among those that it had.
+  claim @weight() == (old self).weight() and @members.is_empty() == (old @members).is_empty()
+  claim @keeps_nodes_of(old self)
+
   most = width else return
   if @members.size <= most { return }
 

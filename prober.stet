@@ -1,6 +1,7 @@
 // Sends probes down a tree that's over its budget, and records them in a survey.
 import random
 import ./descent { Start }
+import ./generation { Generation }
 import ./report { Report }
 import ./survey { Survey }
 import ./tally { Cost, Facts, Measure, Tally, added }
@@ -83,6 +84,7 @@ pub fn Prober.send<Node: Owned + Copy, Category: Key + Owned + Copy, E>(
   cost: fn(Node) -> Cost,
   category: fn(Node) -> Category,
 ) fails E {
+  claim before Generation<Node, Category>.next(parents) { parents.is_within(@width) }
   claim if fails { identical(survey, old survey) }
   claim if succeeds {
     survey.probes.size == old survey.probes.size + 1
@@ -161,6 +163,7 @@ pub fn Prober.run_trial<Node: Owned + Copy, Category: Key + Owned + Copy, E>(
 ) -> Report fails E {
   require 1 <= first <= target.trial_limit()
 
+  claim before Generation<Node, Category>.next(parents) { parents.is_within(@width) }
   claim Prober.send.calls.size <= target.allowance / 3
   claim if succeeds { Prober.send.calls.size == result.probes.size }
   claim if succeeds { target.is_finished_by(result, first) }

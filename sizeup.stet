@@ -10,6 +10,7 @@ pub module
 
 import random
 import ./amount
+import ./generation { Generation }
 import ./prober { Prober }
 import ./report
 import ./survey { Survey, exact_report }
@@ -154,6 +155,9 @@ pub fn estimate<Node: Owned + Copy, Category: Key + Owned + Copy, E>(
     every probe in result.probes { is_tally_of(probe.tally, covered, is_solution, cost) }
   }
 
+  // No probe steps down from more nodes than the width.
+  claim before Generation<Node, Category>.next(parents) { parents.is_within(options.width) }
+
   var opened = open(root, children, is_solution, cost, category, options)
   opened.add_probes(options.probes, children, edit rng, is_solution, cost, category)
   proof opened.reports_truly(root, children, is_solution, cost)
@@ -168,6 +172,7 @@ pub type OpenEstimate<Node: Owned + Copy, Category: Key + Owned + Copy> {
   pub readonly options: Options,
   state: State<Node, Category>,
 }
+  claim if @state is :probed(prober, _) { prober.width == @options.width }
 
 type State<Node: Owned + Copy, Category: Key + Owned + Copy> =
   | exact(List<Tally>)
@@ -257,6 +262,10 @@ pub fn OpenEstimate.add_probes<Node: Owned + Copy, Category: Key + Owned + Copy,
 ) fails E {
   claim @goes_on_from(old self) and @has_cut_off_trial() == (old self).has_cut_off_trial()
   claim Prober.send.calls.size <= count
+  claim before Generation<Node, Category>.next(parents) {
+    parents.is_within((old self).options.width)
+  }
+
   claim if @is_exact() { identical(self, old self) and Prober.send never called }
   claim if succeeds and not @is_exact() { @probes().size == (old self).probes().size + count }
   claim every root: Node {
@@ -294,6 +303,11 @@ pub fn OpenEstimate.reach<Node: Owned + Copy, Category: Key + Owned + Copy, E>(
   // Whether or not it fails, it sends no more probes than its allowance, and loses none.
   claim Prober.send.calls.size <= target.allowance
   claim @goes_on_from(old self)
+
+  // No probe steps down from more nodes than the width.
+  claim before Generation<Node, Category>.next(parents) {
+    parents.is_within((old self).options.width)
+  }
 
   // An exact count meets any target, with no trial.
   claim if @is_exact() {

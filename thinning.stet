@@ -15,9 +15,16 @@ pub data Survivor { at: Size, weight: Integer }
 pub fn thin(weights: [Integer], width: Width, edit dice: any Dice) -> List<Survivor> {
   require weights.size > width
 
+  claim result.size == width
+  claim result.sum(survivor => survivor.weight.value()) == weights.sum(weight => weight.value())
+
   // A category with at least an even share of what's left is sure of a place.
   var survivors = List<Survivor>(), at = 0, rest = sum_of(weights)
   while weights[at].mul_int(width - at).compare(rest) >= 0 {
+    invariant survivors.size == at
+    invariant survivors.sum(survivor => survivor.weight.value()) + rest.value()
+      == weights.sum(weight => weight.value())
+
     survivors.push(Survivor { at, weight: weights[at] })
     rest = rest.sub(weights[at])
     at += 1
@@ -27,7 +34,12 @@ pub fn thin(weights: [Integer], width: Width, edit dice: any Dice) -> List<Survi
   // that are `rest` apart. So there's a point for each place, and no category is under two.
   places = width - at
   var point = dice.pick_large(rest), end = weights[at].mul_int(places)
-  for share in split_evenly(rest, places, edit dice) {
+  shares = split_evenly(rest, places, edit dice)
+  for place, share in shares {
+    invariant survivors.sum(survivor => survivor.weight.value())
+        + shares[place..].sum(later => later.value())
+      == weights.sum(weight => weight.value())
+
     while point.compare(end) >= 0 {
       at += 1
       end = end.add(weights[at].mul_int(places))
@@ -42,11 +54,21 @@ pub fn thin(weights: [Integer], width: Width, edit dice: any Dice) -> List<Survi
 
 // Any of the shares is as likely as another to be rounded up, so each averages `total / count`.
 fn split_evenly(total: Integer, count: Choices, edit dice: any Dice) -> List<Integer> {
+  claim result.size == count and result.sum(share => share.value()) == total.value()
+
   even = total.div_rem_floor(Integer.from_int(count)) else panic("the count is positive")
   spare = even.remainder.to_int() else panic("it's less than the count")
-  turn = dice.pick(count)
-  List.filled_by(
-    count,
-    at => even.quotient.add_int(if (at + turn) % count < spare { 1 } else { 0 }),
-  )
+  var shares = List<Integer>(), carry = dice.pick(count)
+  spec first_carry = carry
+  for done in 0..count {
+    invariant shares.size == done and 0 <= carry < count
+    invariant shares.sum(share => share.value()) * count + carry
+      == first_carry + done * total.value()
+
+    carry += spare
+    shares.push(even.quotient.add_int(carry / count))
+    carry %= count
+  }
+
+  shares
 }

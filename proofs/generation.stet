@@ -7,6 +7,19 @@ pub proof fn Generation.needs_nodes(self, row: [Node]) {
   claim @members.is_empty() or row.size > 0
 }
 
+pub proof fn Generation.stays_in_row(self, wider: Generation<Node, Category>, row: [Node]) {
+  require wider.is_drawn_from(row), @keeps_nodes_of(wider)
+
+  claim @is_drawn_from(row)
+}
+
+pub proof fn Generation.finds_leaf(self, row: [Node], children: fn(Node) -> List<Node>) {
+  require @is_drawn_from(row), not @members.is_empty()
+  require every _, member in @members { children(member.node).size == 0 }
+
+  claim has_leaf(row, children)
+}
+
 // Where the nodes are alike, it doesn't matter which of them were kept.
 pub proof fn Generation.stands_in_for(self, row: [Node], f: fn(Node) -> Int) {
   require @is_drawn_from(row), @weight() == row.size, is_same_for_all(row, f)

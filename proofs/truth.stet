@@ -18,6 +18,21 @@ pub proof fn true_levels_add_up<Node: Exact>(
   }
 }
 
+pub proof fn row_adds_on<Node: Exact>(
+  root: Node,
+  children: fn(Node) -> List<Node>,
+  depth: Int,
+  facts: fn(Node) -> Facts,
+) {
+  require depth >= 0
+
+  claim every measure: Measure {
+    true_amount(nodes_above(root, children, depth + 1), measure, facts)
+      == true_amount(nodes_above(root, children, depth), measure, facts)
+        + true_amount(row_at(root, children, depth), measure, facts)
+  }
+}
+
 pub proof fn families_add_up<Node: Exact>(nodes: [Node], children: fn(Node) -> List<Node>) {
   claim nodes.sum(node => children(node).size) == nodes.flat_map(children).size
 }
