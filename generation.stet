@@ -116,7 +116,14 @@ pub fn Generation.narrow(edit self, width: Width?, edit dice: any Dice) {
 
   var ranked = replace(edit @members, Map()).into_list()
   ranked.sort_with((a, b) => a.1.weight.compare(b.1.weight) > 0)
-  for survivor in thin(ranked.map(entry => entry.1.weight), most, edit dice) {
+  weights = ranked.map(entry => entry.1.weight)
+
+  // The prover can find this by itself, but only by a long search.
+  prove weights.sum(weight => weight.value()) == (old self).weight() by {
+    prove ranked.sum(entry => entry.1.weight.value()) == (old self).weight()
+  }
+
+  for survivor in thin(weights, most, edit dice) {
     (category, member) = ranked[survivor.at]
     @merge(category, member.node, survivor.weight, edit dice)
   }

@@ -21,7 +21,6 @@ pub fn thin(weights: [Integer], width: Width, edit dice: any Dice) -> List<Survi
   // A category with at least an even share of what's left is sure of a place.
   var survivors = List<Survivor>(), at = 0, rest = sum_of(weights)
   while weights[at].mul_int(width - at).compare(rest) >= 0 {
-    invariant survivors.size == at
     invariant survivors.sum(survivor => survivor.weight.value()) + rest.value()
       == weights.sum(weight => weight.value())
 

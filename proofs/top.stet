@@ -109,6 +109,7 @@ pub proof fn Frontier.leaves_nothing(
 
     // The count opened none of the listed nodes, so they have to be leaves too.
     prove every at in 0..row.size { children(row[at]).size == 0 } by {
+      // It was over its budget before it came to this one.
       @bounds_opened(root, children, stop, budget, stop, at)
     }
 
