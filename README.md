@@ -100,6 +100,18 @@ There are two limits:
 - **Stopping because of what the figures show, or by the clock, can skew them.** They look steadiest before a rare, large subtree is found, and the clock tends to run out during a long probe. So choose your lots in advance, or ask for one target and keep the estimate whether it's met or missed. Asking again until it's met is stopping by the figures too.
 - **A target can be met while every probe has missed a large subtree.** The standard error only knows what the probes saw.
 
+## Limit how wide a probe gets
+A probe lists the children of one node per category at each depth. If you can't tell how many categories there will be, pass `options: sizeup.Options { width: 41 }`. No probe then lists the children of more than 41 nodes at one depth, whether it's a single call's, an open estimate's or a trial's. The exact count isn't limited. If no probe ever has more categories than the width, the report is the same as without it.
+
+Where a probe has more, it tallies them all, and then chooses just as many to go on as the width. It goes by their weights, which are how many nodes they stand for:
+1. The heaviest category gets a place, and keeps its weight, if it has at least an even share of the weight per place. That's repeated with the weight and the places that are left.
+2. The other places go to different categories, at random, each with a chance in proportion to its weight. Those that are chosen share all of the remaining weight, as evenly as whole numbers allow.
+
+Say that the width is 3, and the weights are 80, 8, 6, 4 and 2. The first is sure to go on. Two of the others do, with chances of 80%, 60%, 40% and 20%, and each then stands for 10 nodes. No weight is lost or invented, so estimates stay right on average.
+
+- **A width trades steadiness for time.** With `choice.sum` as the category in the search above, a width of 41 is about nine times as fast as none, but the nodes' standard error is 16%. Coarser categories do better for the same work, since they merge nodes that are alike. A light category can also be dropped, even one that you gave to a rare branch.
+- **It limits the calls of `children`, and not what they return.** A probe still sorts all of those children into categories, and asks `is_solution` and `cost` about one node of each. It also goes through all of the categories where the exact count stopped.
+
 ## What you pass
 `estimate(root, children, edit rng)` needs nothing more. A node is any value that can be copied and holds no borrows. If `children` fails, so does `estimate`, which is a way to cancel it. The rest is optional:
 
@@ -108,9 +120,9 @@ There are two limits:
 | `is_solution` | Whether a node is a solution. It needn't be a leaf | None is |
 | `cost` | The cost of visiting one node, as a whole number of your own unit, 0 or more | 1 |
 | `category` | Any Map key. Give the same one to nodes whose subtrees should be about as large | One for all |
-| `options` | `sizeup.Options { exact_budget: 10_000, probes: 1000, depth_limit: 1000 }`, or some of those fields. The first two are 1 or more, and the limit is from 0 to 2^56 | Those values |
+| `options` | `sizeup.Options { exact_budget: 10_000, probes: 1000, depth_limit: 1000, width: none }`, or some of those fields. The first two are 1 or more, and the limit is from 0 to 2^56. The width is 1 or more, or none for no limit | Those values |
 
-Any categories give estimates that are right on average, and good ones give steadier estimates. A probe lists the children of one node per category at each depth, so keep to tens or hundreds. If every node has its own category, each probe is the whole search.
+Any categories give estimates that are right on average, and good ones give steadier estimates. A probe lists the children of one node per category at each depth, so keep to tens or hundreds, or set a width. If every node has its own category and there's no width, each probe is the whole search.
 
 The depth limit bounds the estimate, and not the nodes that your functions are given. The exact count goes as deep as its budget lasts, and a probe lists the children of its nodes at the limit. If your functions can't handle a deep node, have `children` stop there.
 
@@ -133,7 +145,7 @@ In a tree that's over the budget, the exact count stops while it's listing some 
 Probes know nothing of a subtree that all of them miss. If rare branches hold most of your tree, the estimate is usually too low, and may come with a small error and no warning. Give such branches a category of their own. For the same reason, an estimate of 0 solutions doesn't mean that there are none, and `:estimated` doesn't mean that the tree ends above the depth limit, or at all.
 
 ## What's proved, and what's tested
-The claims are at the top of `estimate` in sizeup.stet, and compare its report with the tree itself, as truth.stet defines it. `Report.keeps_rules` gathers them for the reports of open estimates and trials, and `add_probes` and `reach` have claims of their own. They hold whatever the random numbers are.
+The claims are at the top of `estimate` in sizeup.stet, and compare its report with the tree itself, as truth.stet defines it. `Report.keeps_rules` gathers them for the reports of open estimates and trials, and `add_probes` and `reach` have claims of their own. They hold whatever the random numbers and the width are.
 
 Proved:
 - A report is labeled `:exact` if the tree fits the budget, and never otherwise. Its nodes, solutions and cost are then true, in all and at each depth.
@@ -145,6 +157,7 @@ Proved:
 - If the exact count listed every node down to the depth limit, every probe gives their true nodes, solutions and cost.
 - Nodes, solutions and cost each get a warning exactly when one probe supplies more than half of the total, with no credit for the depths that were counted in full. The warning names that probe.
 - Inside a probe, merging adds a node's whole weight to its category, and leaves the other categories alone. A step down gives a total weight of each parent's weight times its number of children.
+- A probe never steps down from more nodes than the width, and it takes one step down from each depth. Narrowing to the width keeps the total weight, and keeps only nodes that the probe had. Where there are no more categories than the width, it changes nothing and draws no random numbers.
 - All of that holds for an open estimate's report after any lots and requests, and for each trial's report.
 - Opening leaves no probes, a lot adds just as many as you asked for, and no call changes the earlier ones. There's a report exactly when the tree fits the budget or has a probe. A tree that fits gets no probe, and meets any target with no trial.
 - A request sends no more probes than its allowance. Its trial has at least the options' number and at most a third of the allowance, and stops only when it's on target or can't double. The estimate gains twice the trial's number if that's on target, and otherwise the rest of the allowance. The target is met exactly when both reports are on target.
@@ -155,8 +168,10 @@ Where the proofs stop:
 - They cover the calls that return, and don't show that a call ends or never panics. They assume the claims of std and `big`.
 
 Only tested:
-- Estimates are right on average. On generated trees of ten nodes, a test goes through every outcome of a probe's random choices, and another shows that `estimate` reports the mean of those same probes. The choices' odds are tested by sampling.
-- Your categories reach the probes, and so do costs and solutions that vary within a depth. With a category for each node, every figure has to match a plain count.
+- Estimates are right on average. On generated trees of ten nodes, a test goes through every outcome of a probe's random choices, with and without a width, and another shows that `estimate` reports the mean of those same probes. The choices' odds are tested by sampling.
+- A step down lists each of its nodes' children once, and just as many nodes as the width where there were more categories. A width that's never exceeded leaves the whole report the same.
+- The width favors the heavier categories as described, and each category keeps its weight on average. A test goes through every outcome for up to eight of them.
+- Your categories reach the probes, and so do costs and solutions that vary within a depth. With a category for each node and no width, every figure has to match a plain count.
 - A probe is marked as cut off whenever the limit shortened it, even if the tree has a leaf at that depth too.
 - The figures for the depths that were probed, including that the listed nodes are shown at their own depth, and that the levels add up to the total.
 - The listed nodes are tallied once for an estimate, and not by each probe.

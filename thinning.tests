@@ -57,3 +57,8 @@ test "as many different categories as the width survive, with all of the weight"
     expect sum_of(survivors.map(kept => kept.weight)) == sum_of(weights)
   }
 }
+
+test "the README's example has the chances that it gives" {
+  odds = odds_of([80, 8, 6, 4, 2], 3)
+  for at, chance in [1.0, 0.8, 0.6, 0.4, 0.2] { expect odds[at].chance.is_near(chance, 1e-9) }
+}
