@@ -109,7 +109,7 @@ Where a probe has more, it tallies them all, and then chooses just as many to go
 
 Say that the width is 3, and the weights are 80, 8, 6, 4 and 2. The first is sure to go on. Two of the others do, with chances of 80%, 60%, 40% and 20%, and each then stands for 10 nodes. No weight is lost or invented, so estimates stay right on average.
 
-- **A width trades steadiness for time.** With `choice.sum` as the category in the search above, a width of 41 is about nine times as fast as none, but the nodes' standard error is 16%. Coarser categories do better for the same work, since they merge nodes that are alike. A light category can also be dropped, even one that you gave to a rare branch.
+- **A width trades steadiness for time.** With `choice.sum` as the category in the search above, a width of 41 is about ten times as fast as none, but the nodes' standard error goes from 0 to between 10% and 30%, depending on the seed. Coarser categories do better for the same work, since they merge nodes that are alike. A light category can also be dropped, even one that you gave to a rare branch.
 - **It limits the calls of `children`, and not what they return.** A probe still sorts all of those children into categories, and asks `is_solution` and `cost` about one node of each. It also goes through all of the categories where the exact count stopped.
 
 ## What you pass
