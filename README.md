@@ -145,31 +145,37 @@ In a tree that's over the budget, the exact count stops while it's listing some 
 Probes know nothing of a subtree that all of them miss. If rare branches hold most of your tree, the estimate is usually too low, and may come with a small error and no warning. Give such branches a category of their own. For the same reason, an estimate of 0 solutions doesn't mean that there are none, and `:estimated` doesn't mean that the tree ends above the depth limit, or at all.
 
 ## What's proved, and what's tested
-The claims are at the top of `estimate` in sizeup.stet, and compare its report with the tree itself, as truth.stet defines it. `Report.keeps_rules` gathers them for the reports of open estimates and trials, and `add_probes` and `reach` have claims of their own. They hold whatever the random numbers and the width are.
+The proofs compare a report with the tree itself, whatever the random numbers and the width are. Outside the cases below, they don't say how close an estimate is. Most of the claims are at the top of `estimate`, `add_probes` and `reach`, in sizeup.stet.
 
-Proved:
+Proved for a single call, for an open estimate at any point, and for a trial:
 - A report is labeled `:exact` if the tree fits the budget, and never otherwise. Its nodes, solutions and cost are then true, in all and at each depth.
-- Any other report counts the top depths that fit the budget together, down to the depth limit. A depth that says it was counted has its true figures.
-- With uniform branching, every probe gives the true node count down to the depth limit. It gives the true cost too if the nodes at each depth all cost the same, and likewise for solutions.
-- A probe is marked as cut off only at the depth limit, and only if the tree goes on below it. Any other probe ends at a depth that has a leaf. The total is labeled `:cut_off` exactly when a probe is marked or a trial's was, and there's no level below the limit unless the report is exact.
+- Any other report counts as many whole depths from the top as the budget and the depth limit allow. A depth that says it was counted has its true figures.
+- If the nodes at each depth all have the same number of children, every probe gives the true node count down to the depth limit. It gives the true cost too if the nodes at each depth all cost the same, and likewise for solutions.
+- A probe is marked as cut off only at the depth limit, and only if the tree goes on below it. Any other probe ends at a depth that has a leaf.
+- The total is labeled `:cut_off` exactly when a probe is marked or a trial's was. Only an exact report has levels below the limit.
 - An estimate has all the probes that you asked for, and its total is the exact mean of theirs. `rounded()` gives the nearest whole number.
 - No probe gives fewer nodes, fewer solutions or less cost than there is in the nodes that the exact count listed down to the depth limit, so neither does their mean.
 - If the exact count listed every node down to the depth limit, every probe gives their true nodes, solutions and cost.
 - Nodes, solutions and cost each get a warning exactly when one probe supplies more than half of the total, with no credit for the depths that were counted in full. The warning names that probe.
-- Inside a probe, merging adds a node's whole weight to its category, and leaves the other categories alone. A step down gives a total weight of each parent's weight times its number of children.
-- A probe never steps down from more nodes than the width, and it takes one step down from each depth. Narrowing to the width keeps the total weight, and keeps only nodes that the probe had. Where there are no more categories than the width, it changes nothing and draws no random numbers.
-- All of that holds for an open estimate's report after any lots and requests, and for each trial's report.
-- Opening leaves no probes, a lot adds just as many as you asked for, and no call changes the earlier ones. There's a report exactly when the tree fits the budget or has a probe. A tree that fits gets no probe, and meets any target with no trial.
-- A request sends no more probes than its allowance. Its trial has at least the options' number and at most a third of the allowance, and stops only when it's on target or can't double. The estimate gains twice the trial's number if that's on target, and otherwise the rest of the allowance. The target is met exactly when both reports are on target.
-- A trial labels the estimate exactly when one of its probes is cut off, and no later call removes the label.
+
+Proved in part:
+- A probe never lists the children of more nodes at one depth than the width. It's proved that it chooses no more nodes than that to go on from. That it calls `children` just once for each, and for no others, is only tested.
+- A width that's never exceeded leaves the report the same. It's proved that applying the width changes nothing at a depth that's within it, and uses no random numbers. That the whole report is the same is only tested.
+- A probe neither loses weight nor invents it, where a node's weight is how many nodes it stands for. It's proved that a depth's total is each parent's weight times its number of children, added up, and that the width keeps that total. That each category gets the right share is only tested.
+
+Proved for open estimates and targets:
+- `open` sends no probes, `add_probes` adds just as many as you asked for, and no call changes the earlier ones. There's a report exactly when the tree fits the budget or has a probe. A tree that fits gets no probe, and meets any target with no trial.
+- `reach` sends no more probes than its allowance. Its trial has at least the options' `probes` and at most a third of the allowance, and stops only when it's on target or can't double.
+- The estimate gains twice as many probes as the trial had if that got on target, and otherwise the rest of the allowance. The target is met exactly when both reports are on target.
+- A trial labels the estimate `:cut_off` exactly when one of the trial's probes is cut off, and no later call removes the label.
 
 Where the proofs stop:
 - They're checked for a tree of any shape whose nodes and categories are Ints (proved.stet), and for the trees of the demo and test/large.stet. They take your functions to give the same answer each time, in every call, and not to fail.
 - They cover the calls that return, and don't show that a call ends or never panics. They assume the claims of std and `big`.
 
-Only tested:
-- Estimates are right on average. On generated trees of ten nodes, a test goes through every outcome of a probe's random choices, with and without a width, and another shows that `estimate` reports the mean of those same probes. The choices' odds are tested by sampling.
-- A step down lists each of its nodes' children once, and just as many nodes as the width where there were more categories. A width that's never exceeded leaves the whole report the same.
+Only tested, as well as the parts named above:
+- Estimates are right on average. On generated trees of ten nodes, a test goes through every outcome of a probe's random choices, with and without a width, and another shows that `estimate` reports the mean of those same probes. The choices' odds are tested by sampling. One run can still be far from the average, as REVIEWS.md shows for a width.
+- Where a probe has more categories than the width, it goes on from exactly as many nodes as the width.
 - The width favors the heavier categories as described, and each category keeps its weight on average. A test goes through every outcome for up to eight of them.
 - Your categories reach the probes, and so do costs and solutions that vary within a depth. With a category for each node and no width, every figure has to match a plain count.
 - A probe is marked as cut off whenever the limit shortened it, even if the tree has a leaf at that depth too.
