@@ -55,6 +55,41 @@ test "over all its possible outcomes, a probe averages the truth" (sprouts: [Spr
   }
 }
 
+test "any set of equally heavy categories is as likely as another to go on together" {
+  // The leaves 1 to 5 were listed, or left unopened, or are the children of node 0.
+  leaves: List<Int> = [1, 2, 3, 4, 5]
+  frontier = each(
+    Frontier { listed: leaves, unopened: [] },
+    Frontier { listed: [-1], unopened: leaves },
+    Frontier { listed: [0], unopened: [] },
+  )
+
+  (width, sets) = each((1, 5), (2, 10), (3, 10), (4, 5))
+  start = Start(frontier, Tally.zero(), 1, node => node)
+  var dice = Odometer(), odds = Map<List<Int>, F64>()
+  loop {
+    var opened = List<Int>()
+    _ = start.descend(
+      proof_only(0),
+      99,
+      width,
+      node => {
+        if node > 0 { opened.push(node) }
+        if node == 0 { leaves } else { [] }
+      },
+      _ => Facts { is_solution: false, cost: 1 },
+      node => node,
+      edit dice,
+    )
+
+    odds.get_or_insert(opened.sorted(), 0.0) += dice.chance()
+    if not dice.advance() { break }
+  }
+
+  expect odds.size == sets
+  for _, chance in odds { expect chance.is_near(1.0 / F64(sets), 1e-9) }
+}
+
 fn columns(tally: Tally) -> [Int; 3] {
   [small(tally.nodes), small(tally.solutions), small(tally.cost)]
 }
