@@ -16,8 +16,9 @@ None.
 10. A request never sends more probes than its allowance.
 11. A probe never lists the children of more nodes at one depth than the width.
 12. If no probe has more categories at any depth than the width, I get the same report as with no width, with the same seed.
+13. The order in which I list children doesn't decide which of equally heavy categories go on together.
 
-Rules 1 to 7, 11 and 12 hold for an open estimate and a trial as they do for a single call. Rules 1 to 10 hold at any width.
+Rules 1 to 7 and 11 to 13 hold for an open estimate and a trial as they do for a single call. Rules 1 to 10 hold at any width.
 
 ## Other rules
 - The same tree, options and seed give the same report.

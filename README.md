@@ -105,11 +105,11 @@ A probe lists the children of one node per category at each depth. If you can't 
 
 Where a probe has more, it tallies them all, and then chooses just as many to go on as the width. It goes by their weights, which are how many nodes they stand for:
 1. The heaviest category gets a place, and keeps its weight, if it has at least an even share of the weight per place. That's repeated with the weight and the places that are left.
-2. The other places go to different categories, at random, each with a chance in proportion to its weight. Those that are chosen share all of the remaining weight, as evenly as whole numbers allow.
+2. The other places go to different categories, at random, each with a chance in proportion to its weight. Those that are chosen share all of the remaining weight, as evenly as whole numbers allow. The order in which you list children has no say in which of them go on together.
 
 Say that the width is 3, and the weights are 80, 8, 6, 4 and 2. The first is sure to go on. Two of the others do, with chances of 80%, 60%, 40% and 20%, and each then stands for 10 nodes. No weight is lost or invented, so estimates stay right on average.
 
-- **A width trades steadiness for time.** With `choice.sum` as the category in the search above, a width of 41 is about ten times as fast as none, but the nodes' standard error goes from 0 to between 10% and 30%, depending on the seed. Coarser categories do better for the same work, since they merge nodes that are alike. A light category can also be dropped, even one that you gave to a rare branch.
+- **A width trades steadiness for time.** With `choice.sum` as the category in the search above, a width of 41 is about ten times as fast as none, but the nodes' standard error goes from 0 to between 10% and 50%, for most seeds. Coarser categories do better for the same work, since they merge nodes that are alike. A light category can also be dropped, even one that you gave to a rare branch.
 - **It limits the calls of `children`, and not what they return.** A probe still sorts all of those children into categories, and asks `is_solution` and `cost` about one node of each. It also goes through all of the categories where the exact count stopped.
 
 ## What you pass
@@ -174,9 +174,10 @@ Where the proofs stop:
 - They cover the calls that return, and don't show that a call ends or never panics. They assume the claims of std and `big`.
 
 Only tested, as well as the parts named above:
-- Estimates are right on average. On generated trees of ten nodes, a test goes through every outcome of a probe's random choices, with and without a width, and another shows that `estimate` reports the mean of those same probes. The choices' odds are tested by sampling. One run can still be far from the average, as REVIEWS.md shows for a width.
+- Estimates are right on average. On generated trees of ten nodes, a test goes through every outcome of a probe's random choices, with and without a width, and another shows that `estimate` reports the mean of those same probes. The choices' odds are tested by sampling. One run can still be far from the average.
 - Where a probe has more categories than the width, it goes on from exactly as many nodes as the width.
 - The width favors the heavier categories as described, and each category keeps its weight on average. A test goes through every outcome for up to eight of them.
+- The order of the children doesn't decide which categories go on together. Tests go through every outcome for four and five of them. slow/wide_search.stet, which is run by hand, tries the search above both ways round.
 - Your categories reach the probes, and so do costs and solutions that vary within a depth. With a category for each node and no width, every figure has to match a plain count.
 - A probe is marked as cut off whenever the limit shortened it, even if the tree has a leaf at that depth too.
 - The figures for the depths that were probed, including that the listed nodes are shown at their own depth, and that the levels add up to the total.

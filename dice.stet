@@ -32,6 +32,13 @@ pub random.Rng is Dice {
   }
 }
 
+// Puts the items in a random order, with each order equally likely.
+pub fn shuffle<T>(edit items: [T], edit dice: any Dice) {
+  claim is_permutation(items, old items)
+
+  for at in 1..items.size { items.swap(at, dice.pick(at + 1)) }
+}
+
 // Draws as many bits as the limit has until they're below it, which at least half of the draws are.
 fn draw_below(edit rng: random.Rng, limit: Nat) -> Nat {
   require not limit.is_zero()

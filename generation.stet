@@ -1,7 +1,7 @@
 // The nodes that one probe holds at one depth. This is the stratified sampling of Pang Chen's
 // "Heuristic Sampling" (1992). With a single category, it's Knuth's random walk (1975).
 import big { Integer }
-import ./dice { Dice }
+import ./dice { Dice, shuffle }
 import ./tally { Facts, Measure, Tally }
 import ./thinning { Width, thin }
 import ./truth { families_add_up, has_leaf, is_among, is_same_for_all, share_of, true_amount }
@@ -114,7 +114,10 @@ pub fn Generation.narrow(edit self, width: Width?, edit dice: any Dice) {
   most = width else return
   if @members.size <= most { return }
 
+  // `thin` chooses at even spacings, and the sort keeps the order of ties. So without the shuffle,
+  // a pattern in how children are listed would decide which categories go on together.
   var ranked = replace(edit @members, Map()).into_list()
+  shuffle(edit ranked, edit dice)
   ranked.sort_with((a, b) => a.1.weight.compare(b.1.weight) > 0)
   weights = ranked.map(entry => entry.1.weight)
 
