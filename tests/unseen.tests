@@ -1,6 +1,9 @@
 // What a report says of solutions or cost that only the exact count found.
 import random
 import sizeup { Cost, Measure, Options, Report, Target, one_category, unit_cost }
+import /model { Model, Sprout, color_widths }
+
+type Few = Int where 1 <= it <= 12
 
 // The binary tree of height 20, whose root is 1.
 fn binary_tree(n: Int) -> List<Int> {
@@ -54,4 +57,50 @@ test "but a target is met if the probes find no nodes beyond the listed ones" {
   (is_met, trial, found) = reach_for(7, fifty_leaves, options, target, each(0..3))
   expect is_met and trial.probes.size == 1000 and found.probes.size == 2000
   expect "{found}".lines()[2] == "  solutions: 1 (standard error 0.0%)"
+}
+
+// Returns a report, and the nodes that its probes tallied, which are those that they asked about.
+fn watch(model: Model, options: Options, seed: Int) -> (Report, List<Int>) {
+  var rng = random.new(seed), opened = model.open(options), tallied = List<Int>()
+  opened.add_probes(
+    options.probes,
+    node => model.children(node),
+    edit rng,
+    is_solution: node => model.sprouts[node].is_solution,
+    cost: node => {
+      tallied.push(node)
+      model.sprouts[node].cost
+    },
+    category: node => model.sprouts[node].color,
+  )
+
+  (opened.report() else panic("it has probes"), tallied)
+}
+
+// "requests agree with single calls" carries this over to a trial's report.
+test "a measure has a standard error only if the probes found some, or had nowhere to look" (
+  sprouts: [Sprout],
+  limit: Few,
+  seed: u8,
+) {
+  model = Model(sprouts)
+  (probes, width) = (each(1, 3), each(color_widths))
+  for exact_budget in 1..min(model.size(), 12) {
+    options = Options { exact_budget, probes, depth_limit: limit - 1, width }
+    (found, tallied) = watch(model, options, seed)
+    for at, measure in Measure.all {
+      is_missed = not tallied.is_empty() and model.tally(tallied).get(measure).is_zero()
+      is_zero = found.total_reached().get(measure).to_float() == 0.0
+      has_error = probes > 1 and not is_zero and not is_missed
+      expect (found.relative_error(measure) is not none) == has_error
+
+      any_error = Target { measure, error: F64.infinity(), allowance: 3 }
+      expect has_error or not any_error.accepts(found)
+
+      line = "{found}".lines()[1 + at]
+      expect line.contains("standard error") == has_error
+      expect line.ends_with("(none seen)") == is_zero
+      expect line.ends_with("(none seen by probes)") == (is_missed and not is_zero)
+    }
+  }
 }
