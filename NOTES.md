@@ -17,8 +17,9 @@ None.
 11. A probe never lists the children of more nodes at one depth than the width.
 12. If no probe has more categories at any depth than the width, I get the same report as with no width, with the same seed.
 13. The order in which I list children doesn't decide which of equally heavy categories go on together.
+14. Solutions or cost are never on target if the probes tallied nodes beyond the listed ones and found none there.
 
-Rules 1 to 7 and 11 to 13 hold for an open estimate and a trial as they do for a single call. Rules 1 to 10 hold at any width.
+Rules 1 to 7 and 11 to 14 hold for an open estimate and a trial as they do for a single call. Rules 1 to 10 and 14 hold at any width.
 
 ## Other rules
 - The same tree, options and seed give the same report.
@@ -38,6 +39,7 @@ Rules 1 to 7 and 11 to 13 hold for an open estimate and a trial as they do for a
 - A request for a target always runs a new trial, even if the estimate is on target already. The trial's report has only its own probes, and no label from an earlier trial.
 - If a request fails during its trial, the estimate gains no probes. If it fails later, the estimate keeps those that had finished. Either way, the trial's report is lost.
 - A report's text says that a trial's probe was cut off whether or not any of its own were. `cut_off_count()` counts only its own.
+- "(none seen by probes)" goes by a report's own probes, even if there's just one. What a trial found doesn't count for the estimate.
 - A target's standard error has no upper limit. It's compared with the number that `relative_error` gives, and not with the rounded one that's printed.
 - A probe that fails has used up some random numbers, so the probes after it needn't match those of a single call.
 - A probe with more categories at a depth than the width lists the children of exactly as many nodes as the width. A category never has less chance of being one of those than a category that stands for fewer nodes.

@@ -135,12 +135,15 @@ The depth limit bounds the estimate, and not the nodes that your functions are g
 | `warnings` | One for each of nodes, solutions and cost of which a single probe supplies more than half |
 | `probes`, `cut_off_count()` | Each probe's own totals, its depth and whether it was cut off, and how many were |
 | `has_cut_off_trial` | Whether a trial for this estimate had a probe cut off. The text says so too |
-| `relative_error(:nodes)` | A total's standard error, as a fraction of it. Also `:solutions` and `:cost` |
+| `listed` | The true figures of the nodes that the exact count listed, at the depths that the report covers |
+| `relative_error(:nodes)` | A total's standard error, as a fraction of it, if it has one. Also `:solutions` and `:cost` |
 | `"{report}"`, `depth_table()` | A summary, and the levels as a table |
 
 Each figure is an `Amount`, an exact fraction that can't overflow. Print it, or call `rounded()` for a `big.Integer` or `to_float()` for an optional F64.
 
 In a tree that's over the budget, the exact count stops while it's listing some depth. The nodes that it listed there are tallied exactly, once, and every probe includes their true figures, unless that depth is below the limit. Only the rest of the depth is estimated, and probes go on below both parts. That depth still says that it was probed, and the total is never `:exact`, even if the listed nodes turn out to be all that there is.
+
+A total has no standard error if it's an estimate of 0, whose line ends "(none seen)", or if it's from a single probe. Nor do the solutions, if some probe tallies nodes beyond the listed ones and no probe finds a solution among them. Their line then ends "(none seen by probes)", unless the total is 0, and they can't be on target. The same goes for cost.
 
 Probes know nothing of a subtree that all of them miss. If rare branches hold most of your tree, the estimate is usually too low, and may come with a small error and no warning. Give such branches a category of their own. For the same reason, an estimate of 0 solutions doesn't mean that there are none, and `:estimated` doesn't mean that the tree ends above the depth limit, or at all.
 
@@ -186,6 +189,7 @@ Only tested, as well as the parts named above:
 - A target leaves the estimate right on average. On generated trees, the trial and the probes that the estimate gains have to match separate calls of `estimate`, and one skewed tree's mean is checked over 20,000 seeds.
 - Whether a report is on target, and that a trial doubles and stops at the first total that is.
 - A seed repeats its report, and a failure in `children` is passed on. An open estimate then keeps its finished probes and a trial's label, and nothing of the unfinished probe.
+- Which totals have a standard error. On generated trees, a test works that out from the nodes that the probes ask about.
 - A warning's share, the standard errors, `to_float()` and the text.
 
 Checked at run time, where it isn't proved: that a cost is 0 or more, that the options, a number of probes and a target are in range, and that no weight or amount is negative. Breaking one of those is a panic.

@@ -15,7 +15,7 @@ import ./truth {
 pub type Start<Node: Owned + Copy, Category: Key + Owned + Copy> {
   pub readonly depth: Size,
   listed: Map<Category, List<Node>>,
-  listed_tally: Tally,
+  pub readonly listed_tally: Tally,
   unopened: Map<Category, List<Node>>,
   pub readonly frontier: ProofOnly<Frontier<Node>>,
 }

@@ -184,7 +184,7 @@ pub fn Prober.run_trial<Node: Owned + Copy, Category: Key + Owned + Copy, E>(
     result.keeps_rules(@root, children, is_solution, cost, @budget, @depth_limit)
   }
 
-  var trial = Survey(survey.counted), wanted = first
+  var trial = Survey(survey.counted, @start.listed_tally), wanted = first
   loop {
     invariant first <= wanted <= target.trial_limit() and trial.probes.size < wanted
     invariant Prober.send.calls.size == trial.probes.size

@@ -18,6 +18,10 @@ pub data Report {
 
   // A trial for this estimate had a probe cut off. Its probes aren't in `probes` or in any figure.
   has_cut_off_trial: Bool = false,
+
+  // The true figures of the nodes that the exact count listed, at the depths that the report
+  // covers. Every probe's tally includes them.
+  listed: Tally = Tally.zero(),
 }
 
 // The sum of all the levels. The figures are inside their label so that it can't be overlooked: if
@@ -203,11 +207,22 @@ pub spec fn Report.counts_top<Node: Exact>(
 pub fn Report.cut_off_count(self) -> Size { @probes.count(probe => probe.is_cut_off) }
 
 // Returns the standard error of a measure's total, as a fraction of it, and 0 for an exact count.
-// There's none with a single probe, or an estimate of 0. It only knows what the probes saw, so it's
-// too hopeful if they all missed a large subtree.
+// There's none with a single probe, an estimate of 0, or probes that tallied nodes beyond the
+// listed ones and found none of the measure there. It only knows what the probes saw, so it's too
+// hopeful if they all missed a large subtree.
 pub fn Report.relative_error(self, measure: Measure) -> F64? {
   if @total is :exact(_) { return 0.0 }
+  if @is_unseen_by_probes(measure) { return none }
   spread.relative_error(@probes.map(probe => probe.tally.get(measure)))
+}
+
+// Such probes all agree, but that says nothing about the nodes that they missed.
+fn Report.is_unseen_by_probes(self, measure: Measure) -> Bool {
+  @has_more_than_listed(:nodes) and not @has_more_than_listed(measure)
+}
+
+fn Report.has_more_than_listed(self, measure: Measure) -> Bool {
+  @probes.any(probe => probe.tally.get(measure).compare(@listed.get(measure)) > 0)
 }
 
 // A few lines that give the label, the totals and any warnings.
@@ -241,6 +256,7 @@ fn Report.heading(self) -> Text {
 fn Report.error_note(self, measure: Measure) -> Text {
   if @total is :exact(_) { return "" }
   if @probes.all(probe => probe.tally.get(measure).is_zero()) { return " (none seen)" }
+  if @is_unseen_by_probes(measure) { return " (none seen by probes)" }
   error = @relative_error(measure) else return ""
   " (standard error {percent(error)})"
 }

@@ -3,7 +3,7 @@ import ./model { tally_of }
 import ./survey { Survey, exact_report }
 
 fn probed(descents: [Descent]) -> Report {
-  var survey = Survey([tally_of(1, 0, 5)])
+  var survey = Survey([tally_of(1, 0, 5)], Tally.zero())
   for descent in descents { survey.add(descent) }
   survey.report()
 }
@@ -55,7 +55,7 @@ test "the table says where each depth's figures came from" {
 
 test "a trial's cut-off probe is in the first line too" {
   is_cut_off = each(false, true)
-  var survey = Survey([tally_of(1, 0, 5)])
+  var survey = Survey([tally_of(1, 0, 5)], Tally.zero())
   survey.note_cut_off_trial()
   survey.add(Descent { levels: [tally_of(9, 0, 5)], is_cut_off })
   own = if is_cut_off { 1 } else { 0 }

@@ -245,7 +245,7 @@ pub fn open<Node: Owned + Copy, Category: Key + Owned + Copy, E>(
   )
 
   // The count goes on past the depth limit, in case the whole tree fits. This one didn't.
-  survey = Survey(top.levels.first_items(options.depth_limit + 1))
+  survey = Survey(top.levels.first_items(options.depth_limit + 1), prober.start.listed_tally)
   OpenEstimate { options, state: :probed(prober, survey) }
 }
 

@@ -166,6 +166,7 @@ test "no figure is below the nodes that the exact count saw" (sprouts: [Sprout],
     covered = model.tally(seen)
     found = model.estimate(Options { exact_budget, probes: 3, depth_limit, width }, exact_budget)
     expect is_at_least(found.total_reached(), covered)
+    expect found.listed == model.tally(if found.total is :exact(_) { model.nodes() } else { seen })
     for measure in Measure.all {
       expect found.probes.all(probe => probe.tally.get(measure).compare(covered.get(measure)) >= 0)
     }

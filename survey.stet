@@ -9,6 +9,7 @@ part proofs/survey
 pub type Survey {
   pub readonly counted: List<Tally>,
   counted_total: Tally,
+  pub readonly listed: Tally,
   pub readonly probed: List<LevelSum> = [],
   pub readonly probes: List<Probe> = [],
   pub readonly has_cut_off_trial: Bool = false,
@@ -20,13 +21,15 @@ pub type Survey {
 // The sum of the probes' estimates for one depth, and how many of them reached it.
 pub data LevelSum { sum: Tally, reached: Size }
 
-pub fn Survey.new(counted: [Tally]) -> Survey {
+// `unfinished` is the tally of the nodes that the exact count listed at its last depth.
+pub fn Survey.new(counted: [Tally], unfinished: Tally) -> Survey {
   require not counted.is_empty()
 
   claim identical(result.counted, counted) and result.probes.is_empty() and result.probed.is_empty()
   claim not result.has_cut_off_trial
 
-  Survey { counted, counted_total: total_of(counted) }
+  counted_total = total_of(counted)
+  Survey { counted, counted_total, listed: counted_total.plus(unfinished) }
 }
 
 pub fn Survey.add(edit self, descent: Descent) {
@@ -92,6 +95,7 @@ pub fn Survey.report(self) -> Report {
     probes: @probes,
     warnings: Measure.all.filter_map(measure => @warning(measure)),
     has_cut_off_trial: @has_cut_off_trial,
+    listed: @listed,
   }
 }
 
@@ -121,11 +125,13 @@ pub fn exact_report(counted: [Tally]) -> Report {
     result.total_reached().get(measure).is_exactly(added(counted, measure))
   }
 
+  listed = total_of(counted)
   Report {
-    total: :exact(Figures.mean(total_of(counted), 1)),
+    total: :exact(Figures.mean(listed, 1)),
     levels: counted_levels(counted),
     probes: [],
     warnings: [],
+    listed,
   }
 }
 

@@ -4,7 +4,7 @@ import ./survey { Survey }
 import ./tally { Tally }
 
 fn report_of(probes: [Tally]) -> Report {
-  var survey = Survey([tally_of(1, 0, 0)])
+  var survey = Survey([tally_of(1, 0, 0)], Tally.zero())
   for tally in probes { survey.add(Descent { levels: [tally], is_cut_off: false }) }
   survey.report()
 }
