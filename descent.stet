@@ -71,6 +71,11 @@ pub fn Start.descend<Node: Owned + Copy, Category: Key + Owned + Copy, E>(
   claim before Generation<Node, Category>.next(parents) { parents.is_within(width) }
   claim if succeeds { Generation.next.calls.size == result.levels.size + 1 }
 
+  // No step starts from a node below the limit.
+  claim before Generation<Node, Category>.next(parents) {
+    not @is_in(root, children) or parents.is_no_deeper_than(root, children, depth_limit)
+  }
+
   // It covers nothing below the limit, and it's cut off nowhere else.
   claim if succeeds { result.levels.size <= max(0, depth_limit + 1 - @depth) }
   claim if succeeds and result.is_cut_off { @depth + result.levels.size > depth_limit }

@@ -4,7 +4,7 @@ import big { Integer }
 import ./dice { Dice, shuffle }
 import ./tally { Facts, Measure, Tally }
 import ./thinning { Width, thin }
-import ./truth { families_add_up, has_leaf, is_among, is_same_for_all, share_of, true_amount }
+import ./truth { families_add_up, has_leaf, is_among, is_same_for_all, row_at, share_of, true_amount }
 
 part proofs/generation
 
@@ -39,6 +39,15 @@ pub spec fn Generation.weight_of(self, category: Category) -> Int {
 
 pub spec fn Generation.is_drawn_from(self, nodes: [Node]) -> Bool {
   every _, member in @members { is_among(member.node, nodes) }
+}
+
+pub spec fn Generation.is_no_deeper_than(
+  self,
+  root: Node,
+  children: fn(Node) -> List<Node>,
+  limit: Int,
+) -> Bool {
+  any depth in 0..=limit { @is_drawn_from(row_at(root, children, depth)) }
 }
 
 // Adds a node's weight to its category. The node takes over as the representative with a chance

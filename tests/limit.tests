@@ -1,6 +1,7 @@
 // What the probes do at the depth limit, as a caller sees it.
 import random
-import sizeup { Options, no_solutions, unit_cost }
+import sizeup { Options, Target, no_solutions, unit_cost }
+import /model { Model, Sprout, color_widths }
 
 // The endless binary tree, whose root is 1.
 type Tree { listings: Int = 0 }
@@ -35,4 +36,42 @@ test "probes list no children once the exact count has gone below the limit" {
       solutions: 0 (none seen)
       cost: 63 (standard error 0.0%)
     """
+}
+
+test "no probe lists children below the limit, or at all if the count went there" (
+  sprouts: [Sprout],
+  pick: u8,
+  seed: u8,
+) {
+  model = Model(sprouts)
+  width = each(color_widths)
+  for depth_limit in 0..=model.height() {
+    options = Options { exact_budget: 1 + Int(pick) % model.size(), probes: 2, depth_limit, width }
+    var rng = random.new(seed), listed = List<Int>(), probed = List<Int>()
+    var opened = sizeup.open(
+      0,
+      node => {
+        listed.append(model.children(node))
+        model.children(node)
+      },
+      category: node => model.sprouts[node].color,
+      options: options,
+    )
+
+    // A request sends both a trial's probes and the estimate's.
+    _ = opened.reach(
+      Target { measure: :nodes, error: 0.1, allowance: 6 },
+      node => {
+        probed.push(node)
+        model.children(node)
+      },
+      edit rng,
+      no_solutions,
+      unit_cost,
+      category: node => model.sprouts[node].color,
+    )
+
+    expect probed.all(node => model.depths[node] <= depth_limit)
+    if listed.any(node => model.depths[node] > depth_limit) { expect probed.is_empty() }
+  }
 }
