@@ -18,8 +18,9 @@ None.
 12. If no probe has more categories at any depth than the width, I get the same report as with no width, with the same seed.
 13. The order in which I list children doesn't decide which of equally heavy categories go on together.
 14. Solutions or cost are never on target if the probes tallied nodes beyond the listed ones and found none there.
+15. A probe never lists the children of a node below the depth limit.
 
-Rules 1 to 7 and 11 to 14 hold for an open estimate and a trial as they do for a single call. Rules 1 to 10 and 14 hold at any width.
+Rules 1 to 7 and 11 to 15 hold for an open estimate and a trial as they do for a single call. Rules 1 to 10, 14 and 15 hold at any width.
 
 ## Other rules
 - The same tree, options and seed give the same report.
@@ -27,7 +28,7 @@ Rules 1 to 7 and 11 to 14 hold for an open estimate and a trial as they do for a
 - The nodes that the exact count listed at its last, unfinished depth are tallied exactly, once for an estimate, and every probe includes that tally. Only the rest of that depth is estimated, and probes go on below both parts. The depth still says that it was probed.
 - If that depth is below the depth limit, it adds nothing, and `is_solution` and `cost` aren't asked about its nodes.
 - A probe that finds only leaves at the depth limit isn't cut off. Finding that out lists the children of its nodes at the limit, and only those that the width lets it keep.
-- If the exact count gets past the depth limit and then runs out of budget, every probe is reported as cut off.
+- If the exact count gets past the depth limit and then runs out of budget, every probe is reported as cut off. Those probes call none of my functions, and use no random numbers.
 - A probe dominates when it supplies more than half of a total. There's no warning for a single depth.
 - A probe gets no credit for the depths that were counted in full, so one that adds little to them doesn't dominate. It does get credit for the listed nodes of the unfinished depth. A lone probe dominates if it supplies most of the total.
 - A report's text carries no standing caution about subtrees that every probe missed. README.md gives that limit.

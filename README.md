@@ -124,7 +124,7 @@ Say that the width is 3, and the weights are 80, 8, 6, 4 and 2. The first is sur
 
 Any categories give estimates that are right on average, and good ones give steadier estimates. A probe lists the children of one node per category at each depth, so keep to tens or hundreds, or set a width. If every node has its own category and there's no width, each probe is the whole search.
 
-The depth limit bounds the estimate, and not the nodes that your functions are given. The exact count goes as deep as its budget lasts, and a probe lists the children of its nodes at the limit. If your functions can't handle a deep node, have `children` stop there.
+The depth limit bounds the estimate, and not the nodes that your functions are given. The exact count goes as deep as its budget lasts, and a probe lists the children of its nodes at the limit. If your functions can't handle a deep node, have `children` stop there. A probe never lists the children of a node below the limit, and lists none at all once the exact count has listed such a node.
 
 ## What you get
 | In the report | What it is |

@@ -69,9 +69,12 @@ pub fn Start.descend<Node: Owned + Copy, Category: Key + Owned + Copy, E>(
   // Children are only listed by a step down, which starts from no more nodes than the width.
   // There's one step to reach the start's depth, and one from each depth that the probe covers.
   claim before Generation<Node, Category>.next(parents) { parents.is_within(width) }
-  claim if succeeds { Generation.next.calls.size == result.levels.size + 1 }
+  claim if succeeds and @depth <= depth_limit {
+    Generation.next.calls.size == result.levels.size + 1
+  }
 
-  // No step starts from a node below the limit.
+  // No step starts from a node below the limit, and there's none if the exact count got that far.
+  claim if @depth > depth_limit { Generation.next never called }
   claim before Generation<Node, Category>.next(parents) {
     not @is_in(root, children) or parents.is_no_deeper_than(root, children, depth_limit)
   }
@@ -123,13 +126,11 @@ pub fn Start.descend<Node: Owned + Copy, Category: Key + Owned + Copy, E>(
     }
   }
 
-  unlisted = @sample_unlisted(root, width, children, category, edit dice)
-  first_level = if @depth <= depth_limit {
-    @first_tally(root, children, unlisted, facts)
-  } else {
-    Tally.zero()
-  }
+  // The exact count has tallied every depth down to the limit, and listed a node below it.
+  if @depth > depth_limit { return Descent { levels: [], is_cut_off: true } }
 
+  unlisted = @sample_unlisted(root, width, children, category, edit dice)
+  first_level = @first_tally(root, children, unlisted, facts)
   var generation = @first_generation(root, children, unlisted, edit dice)
   var levels = List<Tally>()
   while not generation.members.is_empty() and @depth + levels.size <= depth_limit {
@@ -199,10 +200,13 @@ pub fn Start.descend<Node: Owned + Copy, Category: Key + Owned + Copy, E>(
     spec tallied = generation
     generation.narrow(width, edit dice)
     spec parents = generation
+    proof if @is_in(root, children) {
+      parents.stays_in_row(tallied, row_at(root, children, @depth + levels.size - 1))
+    }
+
     generation = generation.next(children, category, edit dice)
     proof if @is_in(root, children) {
       row = row_at(root, children, @depth + levels.size - 1)
-      parents.stays_in_row(tallied, row)
       generation.stays_in_tree(parents, row, children)
       if generation.members.is_empty() { parents.finds_leaf(row, children) }
       if branches_uniformly(root, children, depth_limit) and @depth + levels.size <= depth_limit {
@@ -249,6 +253,10 @@ fn Start.sample_unlisted<Node: Owned + Copy, Category: Key + Owned + Copy, E>(
   edit dice: any Dice,
 ) -> Generation<Node, Category> fails E {
   claim before Generation<Node, Category>.next(from) { from.is_within(width) }
+  claim before Generation<Node, Category>.next(from) {
+    not @is_in(root, children) or from.is_drawn_from(row_at(root, children, @depth - 1))
+  }
+
   claim if succeeds { Generation.next.calls.size == 1 }
   claim if succeeds and @is_in(root, children) { @is_sampled_by(result, root, children) }
 
@@ -256,9 +264,9 @@ fn Start.sample_unlisted<Node: Owned + Copy, Category: Key + Owned + Copy, E>(
   parents.merge_groups(@unopened, Integer.from_int(1), edit dice)
   spec merged = parents
   parents.narrow(width, edit dice)
+  proof if @is_in(root, children) { parents.stays_in_row(merged, @frontier.unopened) }
   unlisted = parents.next(children, category, edit dice)
   proof if @is_in(root, children) {
-    parents.stays_in_row(merged, @frontier.unopened)
     unlisted.stays_in_tree(parents, @frontier.unopened, children)
     if is_same_for_all(row_at(root, children, @depth - 1), node => children(node).size) {
       parents.has_true_families(@frontier.unopened, children)

@@ -4,7 +4,9 @@ import big { Integer }
 import ./dice { Dice, shuffle }
 import ./tally { Facts, Measure, Tally }
 import ./thinning { Width, thin }
-import ./truth { families_add_up, has_leaf, is_among, is_same_for_all, row_at, share_of, true_amount }
+import ./truth {
+  families_add_up, has_leaf, is_among, is_same_for_all, row_at, share_of, true_amount,
+}
 
 part proofs/generation
 
