@@ -1,3 +1,4 @@
+import big { Integer }
 import ./descent { Descent }
 import ./model { tally_of }
 import ./survey { Survey, exact_report }
@@ -61,4 +62,38 @@ test "a trial's cut-off probe is in the first line too" {
   own = if is_cut_off { 1 } else { 0 }
   expect "{survey.report()}".lines()[0]
     == "Estimated only to depth 1, with {own} of 1 probe cut off (a trial's probe was cut off):"
+}
+
+// The first four digits of `sum / count` are `leading`, or it's as near to that as it can be.
+data Huge { leading: Leading, zeros: u8, nudge: Nudge }
+type Leading = Int where 1000 <= it <= 10_000
+type Nudge = Int where -1 <= it <= 1
+
+// Writes out every digit of the amount, and rounds at the fourth.
+fn slow_text(sum: Integer, count: Int) -> Text {
+  digits = sum.div_rounded(Integer.from_int(count), :floor)?.decimal() else panic("it's not 0")
+  first = digits[..3].to_int() else panic("they're digits")
+  leading = if digits[3] >= '5' { first + 1 } else { first }
+  if leading == 1000 { return "1.00e{digits.size}" }
+  "{leading / 100}.{(leading % 100).zero_pad(2)}e{digits.size - 1}"
+}
+
+test "huge figures have the right digits, alone and in a table of any order" (drawn: [Huge]) {
+  count = each(1, 7, 1000, Int.max_value())
+
+  // Rounding goes wrong at a tie or next to one, so the fourth digit is always 0 or 5.
+  sums = drawn.map(huge => {
+    power = Integer.from_int(10).pow(10 + Int(huge.zeros))
+    power.mul_int(huge.leading.round_up(5)).mul_int(count).add_int(huge.nudge)
+  })
+
+  levels = sums.map(sum => {
+    Level { figures: Figures.mean(Tally { ..Tally.zero(), nodes: sum }, count), source: :counted }
+  })
+
+  lines = Report { ..uneven(false), levels }.depth_table().lines()
+  for depth, sum in sums {
+    expect "{levels[depth].figures.nodes}" == slow_text(sum, count)
+    expect lines[1 + depth].words().list()[1] == slow_text(sum, count)
+  }
 }
