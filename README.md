@@ -190,6 +190,6 @@ Only tested, as well as the parts named above:
 - Whether a report is on target, and that a trial doubles and stops at the first total that is.
 - A seed repeats its report, and a failure in `children` is passed on. An open estimate then keeps its finished probes and a trial's label, and nothing of the unfinished probe.
 - Which totals have a standard error. On generated trees, a test works that out from the nodes that the probes ask about.
-- A warning's share, the standard errors, `to_float()` and the text.
+- A warning's share, the standard errors, `to_float()` and the text. A script checks that the tables of four very deep estimates take no longer than the estimates did.
 
 Checked at run time, where it isn't proved: that a cost is 0 or more, that the options, a number of probes and a target are in range, and that no weight or amount is negative. Breaking one of those is a panic.

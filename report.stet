@@ -1,6 +1,6 @@
 // What an estimate tells its caller.
 import unicode
-import ./amount { Amount }
+import ./amount { Amount, PowersOfTen }
 import ./spread
 import ./tally { Cost, Measure, Tally }
 import ./truth {
@@ -272,13 +272,20 @@ fn percent(fraction: F64) -> Text { "{(100.0 * fraction).to_fixed(1)}%" }
 // Returns a table with a line for each depth.
 pub fn Report.depth_table(self) -> Text {
   var rows: List<List<Text>> = [["depth", "nodes", "solutions", "cost", "from"]]
+  var powers = PowersOfTen()
   for depth, Level { figures, source } in @levels {
     origin: Text = match source {
       :counted => "exact count"
       :probed(count) => count.with_noun("probe", "probes")
     }
 
-    rows.push(["{depth}", "{figures.nodes}", "{figures.solutions}", "{figures.cost}", origin])
+    rows.push([
+      "{depth}",
+      figures.nodes.text_with(edit powers),
+      figures.solutions.text_with(edit powers),
+      figures.cost.text_with(edit powers),
+      origin,
+    ])
   }
 
   unicode.format_table(rows, [:right, :right, :right, :right])
