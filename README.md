@@ -96,9 +96,10 @@ A report is on target if the measure's standard error is no more than `error`, w
 
 Once a trial's probe has been cut off, the estimate's total is labeled `:cut_off` from then on, even if the request failed. The label doesn't affect `is_met`.
 
-There are two limits:
+There are three limits:
 - **Stopping because of what the figures show, or by the clock, can skew them.** They look steadiest before a rare, large subtree is found, and the clock tends to run out during a long probe. So choose your lots in advance, or ask for one target and keep the estimate whether it's met or missed. Asking again until it's met is stopping by the figures too.
 - **A target can be met while every probe has missed a large subtree.** The standard error only knows what the probes saw.
+- **Reading a report takes time in proportion to its probes.** Reading it after each of 10,000 lots of one probe took 18 seconds, so read it less often as it grows.
 
 ## Limit how wide a probe gets
 A probe lists the children of one node per category at each depth. If you can't tell how many categories there will be, pass `options: sizeup.Options { width: 41 }`. No probe then lists the children of more than 41 nodes at one depth, whether it's a single call's, an open estimate's or a trial's. The exact count isn't limited. If no probe ever has more categories than the width, the report is the same as without it.
@@ -123,6 +124,8 @@ Say that the width is 3, and the weights are 80, 8, 6, 4 and 2. The first is sur
 | `options` | `sizeup.Options { exact_budget: 10_000, probes: 1000, depth_limit: 1000, width: none }`, or some of those fields. The first two are 1 or more, and the limit is from 0 to 2^56. The width is 1 or more, or none for no limit | Those values |
 
 Any categories give estimates that are right on average, and good ones give steadier estimates. A probe lists the children of one node per category at each depth, so keep to tens or hundreds, or set a width. If every node has its own category and there's no width, each probe is the whole search.
+
+A wide, shallow tree can take longer to estimate than to count, since each probe lists a large family again. A root with two children, with a million leaves each, took 11 seconds, against 0.1 with an `exact_budget` of 3 million.
 
 The depth limit bounds the estimate, and not the nodes that your functions are given. The exact count goes as deep as its budget lasts, and a probe lists the children of its nodes at the limit. If your functions can't handle a deep node, have `children` stop there. A probe never lists the children of a node below the limit, and lists none at all once the exact count has listed such a node.
 
