@@ -161,11 +161,13 @@ Proved for a single call, for an open estimate at any point, and for a trial:
 - The total is labeled `:cut_off` exactly when a probe is marked or a trial's was. Only an exact report has levels below the limit.
 - An estimate has all the probes that you asked for, and its total is the exact mean of theirs. `rounded()` gives the nearest whole number.
 - No probe gives fewer nodes, fewer solutions or less cost than there is in the nodes that the exact count listed down to the depth limit, so neither does their mean.
+- In a report that isn't exact, `listed` has the true figures of just those nodes. If some probe gives more nodes than that, and none gives more solutions, the report isn't on target for solutions. The same goes for cost.
 - If the exact count listed every node down to the depth limit, every probe gives their true nodes, solutions and cost.
 - Nodes, solutions and cost each get a warning exactly when one probe supplies more than half of the total, with no credit for the depths that were counted in full. The warning names that probe.
 
 Proved in part:
 - A probe never lists the children of more nodes at one depth than the width. It's proved that it chooses no more nodes than that to go on from. That it calls `children` just once for each, and for no others, is only tested.
+- A probe never lists the children of a node below the depth limit. It's proved that it chooses no such node to go on from, and none at all once the exact count has listed one. That it calls `children` for no others is only tested.
 - A width that's never exceeded leaves the report the same. It's proved that applying the width changes nothing at a depth that's within it, and uses no random numbers. That the whole report is the same is only tested.
 - A probe neither loses weight nor invents it, where a node's weight is how many nodes it stands for. It's proved that a depth's total is each parent's weight times its number of children, added up, and that the width keeps that total. That each category gets the right share is only tested.
 
@@ -176,7 +178,7 @@ Proved for open estimates and targets:
 - A trial labels the estimate `:cut_off` exactly when one of the trial's probes is cut off, and no later call removes the label.
 
 Where the proofs stop:
-- They're checked for a tree of any shape whose nodes and categories are Ints (proved.stet), and for the trees of the demo and test/large.stet. They take your functions to give the same answer each time, in every call, and not to fail.
+- They're checked for a tree of any shape whose nodes and categories are Ints (proved.stet), and for the trees of the demo and of the scripts in test/ and slow/. They take your functions to give the same answer each time, in every call, and not to fail.
 - They cover the calls that return, and don't show that a call ends or never panics. They assume the claims of std and `big`.
 
 Only tested, as well as the parts named above:
@@ -190,7 +192,7 @@ Only tested, as well as the parts named above:
 - The listed nodes are tallied once for an estimate, and not by each probe.
 - Lots give the same report as a single call with the same seed, however often it's read.
 - A target leaves the estimate right on average. On generated trees, the trial and the probes that the estimate gains have to match separate calls of `estimate`, and one skewed tree's mean is checked over 20,000 seeds.
-- Whether a report is on target, and that a trial doubles and stops at the first total that is.
+- Whether a report is on target, apart from the rule above, and that a trial doubles and stops at the first total that is.
 - A seed repeats its report, and a failure in `children` is passed on. An open estimate then keeps its finished probes and a trial's label, and nothing of the unfinished probe.
 - Which totals have a standard error. On generated trees, a test works that out from the nodes that the probes ask about.
 - A warning's share, the standard errors, `to_float()` and the text. A script checks that the tables of four very deep estimates take no longer than the estimates did.

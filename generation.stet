@@ -198,7 +198,17 @@ pub fn Generation.tally(self, facts: fn(Node) -> Facts) -> Tally {
   }
 
   var tally = Tally.zero()
-  for _, member in @members { tally.count(facts(member.node), member.weight) }
+  for _, member in @members {
+    // The prover can find this by itself, but not for every caller's `facts`.
+    invariant every measure: Measure {
+      tally.get(measure).value() + _rest.entry_list()
+          .sum(entry => entry.value.weight.value() * share_of(facts(entry.value.node), measure))
+        == @weighted_sum(node => share_of(facts(node), measure))
+    }
+
+    tally.count(facts(member.node), member.weight)
+  }
+
   tally
 }
 

@@ -36,9 +36,14 @@ pub spec fn Prober.is_true_with(
   above = nodes_above(@root, children, @start.depth).size
   @start.is_in(@root, children)
     and above <= @budget < above + @start.frontier.listed.size
+    and @start.frontier.is_first_over(@root, children, @start.depth, @budget)
     and not fits(@root, children, @budget)
-    and (@start.depth > @depth_limit
-      or @start.has_true_tally(node => Facts { is_solution: is_solution(node), cost: cost(node) }))
+    and (if @start.depth > @depth_limit {
+      every measure: Measure { @start.listed_tally.get(measure).value() == 0 }
+    } else {
+      @start.has_true_tally(node => Facts { is_solution: is_solution(node), cost: cost(node) })
+    })
+    and survey.lists(@start.listed_tally)
     and survey.counted.size == min(@start.depth, @depth_limit + 1)
     and are_true(survey.counted, @root, children, node => Facts {
       is_solution: is_solution(node),

@@ -4,8 +4,8 @@ import ./amount { Amount, PowersOfTen }
 import ./spread
 import ./tally { Cost, Measure, Tally }
 import ./truth {
-  branches_uniformly, covers_seen, fits, has_leaf, is_tally_of, is_uniform, nodes_above, row_at,
-  sees_all,
+  branches_uniformly, covers_seen, fits, has_leaf, is_tally_of, is_tally_of_seen, is_uniform,
+  nodes_above, row_at, sees_all,
 }
 
 // `levels[d]` is for depth d, where the root's is 0, and it ends at the deepest depth reached.
@@ -149,7 +149,9 @@ pub spec fn Report.keeps_rules<Node: Exact>(
     and (if @total is :exact(_) {
       @is_whole_count(root, children, is_solution, cost)
     } else {
-      @is_mean_of_probes() and @levels.size <= limit + 1
+      @is_mean_of_probes()
+        and @levels.size <= limit + 1
+        and is_tally_of_seen(@listed, root, children, is_solution, cost, budget, limit)
     })
     and @counts_top(root, children, is_solution, cost, budget, limit)
     and (every probe in @probes {

@@ -18,8 +18,8 @@ import ./tally { Facts, added }
 import ./target
 import ./top { count_top }
 import ./truth {
-  are_true, branches_uniformly, covers_seen, ends_at, fits, is_tally_of, nodes_above, row_at,
-  sees_all, true_amount, true_levels_add_up,
+  are_true, branches_uniformly, covers_seen, ends_at, fits, is_tally_of, is_tally_of_seen,
+  nodes_above, row_at, sees_all, true_amount, true_levels_add_up,
 }
 
 part proofs/sizeup
@@ -153,6 +153,13 @@ pub fn estimate<Node: Owned + Copy, Category: Key + Owned + Copy, E>(
   claim if succeeds and sees_all(root, children, options.exact_budget, options.depth_limit) {
     covered = nodes_above(root, children, options.depth_limit + 1)
     every probe in result.probes { is_tally_of(probe.tally, covered, is_solution, cost) }
+  }
+
+  // `listed` is just what it saw, so whatever a probe has beyond that is the probe's own find.
+  claim if succeeds and result.total is not :exact(_) {
+    is_tally_of_seen(
+      result.listed, root, children, is_solution, cost, options.exact_budget, options.depth_limit,
+    )
   }
 
   // No probe steps down from more nodes than the width.

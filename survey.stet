@@ -21,12 +21,19 @@ pub type Survey {
 // The sum of the probes' estimates for one depth, and how many of them reached it.
 pub data LevelSum { sum: Tally, reached: Size }
 
+// `listed` is the counted depths and this much more.
+pub spec fn Survey.lists(self, unfinished: Tally) -> Bool {
+  every measure: Measure {
+    @listed.get(measure).value() == added(@counted, measure) + unfinished.get(measure).value()
+  }
+}
+
 // `unfinished` is the tally of the nodes that the exact count listed at its last depth.
 pub fn Survey.new(counted: [Tally], unfinished: Tally) -> Survey {
   require not counted.is_empty()
 
   claim identical(result.counted, counted) and result.probes.is_empty() and result.probed.is_empty()
-  claim not result.has_cut_off_trial
+  claim not result.has_cut_off_trial and result.lists(unfinished)
 
   counted_total = total_of(counted)
   Survey { counted, counted_total, listed: counted_total.plus(unfinished) }
@@ -35,7 +42,7 @@ pub fn Survey.new(counted: [Tally], unfinished: Tally) -> Survey {
 pub fn Survey.add(edit self, descent: Descent) {
   claim identical(@counted, old @counted)
     and @probed.size == max(old @probed.size, descent.levels.size)
-  claim @has_cut_off_trial == old @has_cut_off_trial
+  claim @has_cut_off_trial == old @has_cut_off_trial and identical(@listed, old @listed)
   claim @probes.size == old @probes.size + 1 and identical(@probes[..old @probes.size], old @probes)
   claim @probes[old @probes.size].is_cut_off == descent.is_cut_off
   claim @probes[old @probes.size].depth == @counted.size + descent.levels.size - 1
@@ -65,7 +72,7 @@ pub fn Survey.report(self) -> Report {
   require not @probes.is_empty()
 
   claim identical(result.probes, @probes) and result.levels.size == @counted.size + @probed.size
-  claim starts_with_counts(result.levels, @counted)
+  claim starts_with_counts(result.levels, @counted) and identical(result.listed, @listed)
   claim every level in result.levels[@counted.size..] { level.source is :probed(_) }
   claim result.total is not :exact(_) and result.has_cut_off_trial == @has_cut_off_trial
   claim (result.total is :cut_off(_))

@@ -20,6 +20,14 @@ pub data Outcome { is_met: Bool, trial: Report? }
 
 // Whether the report is on target: its standard error is small enough, and no probe dominates.
 pub fn Target.accepts(self, report: Report) -> Bool {
+  // If any probe tallied nodes beyond the listed ones, some probe found what was asked for there.
+  claim if result and report.total is not :exact(_) {
+    report.probes.all(probe => probe.tally.nodes.value() <= report.listed.nodes.value())
+      or any probe in report.probes {
+        probe.tally.get(@measure).value() > report.listed.get(@measure).value()
+      }
+  }
+
   report.relative_error(@measure) is some(error)
     and error <= @error
     and not report.warnings.any(warning => warning.measure == @measure)

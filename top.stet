@@ -2,8 +2,9 @@
 import big { Integer }
 import ./tally { Cost, Facts, Measure, Tally, added }
 import ./truth {
-  are_true, covers, covers_prefix, covers_seen, deeper_has_more, ends_at, fits, nodes_above,
-  opening_more_sees_more, row_at, seen_after, sees_all, true_amount, true_levels_add_up,
+  is_tally_of, is_tally_of_seen, are_true, covers, covers_prefix, covers_seen, deeper_has_more,
+  ends_at, fits, nodes_above, opening_more_sees_more, row_at, seen_after, sees_all, true_amount,
+  true_levels_add_up,
 }
 
 part proofs/top
@@ -28,6 +29,21 @@ pub spec fn Frontier.is_at(self, root: Node, children: fn(Node) -> List<Node>, d
     and identical(@unopened, last[opened..])
     and identical(@listed, last[..opened].flat_map(children))
     and @listed.size > 0
+}
+
+// The count was within its budget until it opened its last node.
+pub spec fn Frontier.is_first_over(
+  self,
+  root: Node,
+  children: fn(Node) -> List<Node>,
+  depth: Int,
+  budget: Int,
+) -> Bool {
+  opaque
+
+  last = row_at(root, children, depth - 1)
+  opened = last.size - @unopened.size
+  1 <= opened <= last.size and seen_after(root, children, depth - 1, opened - 1).size <= budget
 }
 
 pub fn count_top<Node: Owned + Copy, E>(
@@ -61,6 +77,7 @@ pub fn count_top<Node: Owned + Copy, E>(
     depth = result.levels.size
     if result.frontier is some(frontier) {
       frontier.is_at(root, children, depth)
+        and frontier.is_first_over(root, children, depth, budget)
         and nodes_above(root, children, depth).size + frontier.listed.size > budget
     } else {
       row_at(root, children, depth).size == 0

@@ -62,6 +62,31 @@ pub spec fn covers_seen<Node: Exact>(
   }
 }
 
+// This is just what there is in the nodes that the exact count sees, down to the limit.
+pub spec fn is_tally_of_seen<Node: Exact>(
+  tally: Tally,
+  root: Node,
+  children: fn(Node) -> List<Node>,
+  is_solution: fn(Node) -> Bool,
+  cost: fn(Node) -> Cost,
+  budget: Int,
+  limit: Int,
+) -> Bool {
+  opaque
+
+  covered = nodes_above(root, children, limit + 1)
+  if covered.size <= budget { return is_tally_of(tally, covered, is_solution, cost) }
+
+  // The count stops at the family that takes it over its budget.
+  any depth in 0..limit {
+    any at in 0..row_at(root, children, depth).size {
+      seen = seen_after(root, children, depth, at + 1)
+      seen_after(root, children, depth, at).size <= budget < seen.size
+        and is_tally_of(tally, seen, is_solution, cost)
+    }
+  }
+}
+
 // The exact count sees every node down to the limit, since it opens each parent above there.
 pub spec fn sees_all<Node: Exact>(
   root: Node,

@@ -21,6 +21,26 @@ pub proof fn Prober.reports_truly(
     deeper_has_more(@root, children, @start.depth + 1, depth + 1)
   }
 
+  prove every measure: Measure {
+    added(survey.counted, measure)
+      == true_amount(nodes_above(@root, children, survey.counted.size), measure, node => Facts {
+        is_solution: is_solution(node),
+        cost: cost(node),
+      })
+  } by {
+    true_levels_add_up(
+      survey.counted,
+      @root,
+      children,
+      node => Facts { is_solution: is_solution(node), cost: cost(node) },
+      measure,
+    )
+  }
+
+  @start.frontier.is_just_seen(
+    @root, children, is_solution, cost, @start.depth, @budget, @depth_limit, survey.listed,
+  )
+
   if survey.report() returns found {
     prove found.is_mean_of_probes()
     prove every depth, level in found.levels {

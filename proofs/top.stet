@@ -84,6 +84,39 @@ pub proof fn Frontier.bounds_seen(
   }
 }
 
+// And it saw no others.
+pub proof fn Frontier.is_just_seen(
+  self,
+  root: Node,
+  children: fn(Node) -> List<Node>,
+  is_solution: fn(Node) -> Bool,
+  cost: fn(Node) -> Cost,
+  stop: Int,
+  budget: Int,
+  limit: Int,
+  tally: Tally,
+) {
+  require @is_at(root, children, stop), @is_first_over(root, children, stop, budget), limit >= 0
+  require nodes_above(root, children, stop).size <= budget
+  require nodes_above(root, children, stop).size + @listed.size > budget
+  require is_tally_of(tally, @seen(root, children, stop, limit), is_solution, cost)
+
+  claim is_tally_of_seen(tally, root, children, is_solution, cost, budget, limit)
+
+  if stop > limit {
+    deeper_has_more(root, children, limit + 1, stop)
+  } else {
+    @splits_row(root, children, stop)
+    deeper_has_more(root, children, stop + 1, limit + 1)
+    at = row_at(root, children, stop - 1).size - @unopened.size - 1
+    prove seen_after(root, children, stop - 1, at).size <= budget
+    prove identical(
+      seen_after(root, children, stop - 1, at + 1),
+      @seen(root, children, stop, limit),
+    )
+  }
+}
+
 // If the count saw every node down to the limit, there's nothing left for a probe to estimate.
 pub proof fn Frontier.leaves_nothing(
   self,

@@ -10,10 +10,11 @@ data Choice { last: Int, sum: Int, path: i128 }
 
 fn next_choices(choice: Choice, is_reversed: Bool) -> List<Choice> {
   last = choice.last + 1
-  if last > 100 or choice.sum + last > 1000 { return [] }
-  skipped = Choice { last, sum: choice.sum, path: 2 * choice.path }
-  taken = Choice { last, sum: choice.sum + last, path: 2 * choice.path + 1 }
-  if is_reversed { [taken, skipped] } else { [skipped, taken] }
+  is_leaf = last > 100 or choice.sum + last > 1000
+  List.filled_by(if is_leaf { 0 } else { 2 }, at => {
+    taken = if is_reversed { 1 - at } else { at }
+    Choice { last, sum: choice.sum + taken * last, path: 2 * choice.path + taken }
+  })
 }
 
 fn is_close(seed: Int, is_reversed: Bool) -> Bool {

@@ -4,18 +4,26 @@ import sizeup { Options }
 
 data WrongCount { seed: Int }
 
-fn children(n: Int) -> List<Int> {
-  if n < 1 << 30 { [2 * n, 2 * n + 1] } else { [] }
+data Node { n: Int }
+
+fn children(node: Node) -> List<Node> {
+  List.filled_by(if node.n < 1 << 30 { 2 } else { 0 }, at => Node { n: 2 * node.n + at })
 }
 
 // There are 262,144 of these.
-fn is_solution(n: Int) -> Bool { n >= 1 << 30 and n % 4096 == 0 }
+fn is_solution(node: Node) -> Bool { node.n >= 1 << 30 and node.n % 4096 == 0 }
 
 fn main() {
   for seed in 1..=8 {
     var rng = random.new(seed)
-    options = Options { width: 1000, probes: 100 }
-    report = sizeup.estimate(1, children, edit rng, is_solution, category: n => n, options: options)
+    report = sizeup.estimate(
+      Node { n: 1 },
+      children,
+      edit rng,
+      is_solution,
+      category: node => node.n,
+      options: Options { width: 1000, probes: 100 },
+    )
     solutions = report.total_reached().solutions
     Console.print("seed {seed}: {solutions} solutions")
 
