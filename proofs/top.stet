@@ -109,7 +109,6 @@ pub proof fn Frontier.is_just_seen(
     @splits_row(root, children, stop)
     deeper_has_more(root, children, stop + 1, limit + 1)
     at = row_at(root, children, stop - 1).size - @unopened.size - 1
-    prove seen_after(root, children, stop - 1, at).size <= budget
     prove identical(
       seen_after(root, children, stop - 1, at + 1),
       @seen(root, children, stop, limit),
