@@ -67,3 +67,6 @@ README.md gives the first as a limit, in general terms.
 1. **One solution near the root makes a target count as met, though no probe found any.** Take the tree above, ending with the leaves from 2^30 up, and one category. The solutions are the 16,384 leaves that are multiples of 65,536. Ask for solutions to 50%, with an allowance of a million. Seeds 1 to 4 use at least 768,000 probes, and give 10,486 to 23,069. Now make node 2 a solution as well. All four stop after 3,000 probes, with the target met, "solutions: 1 (standard error 0.0%)" and no warning. That reads as a sure answer, where the same probes would otherwise have said "none seen".
 2. **`depth_table()` can take far longer than the estimate.** For an endless binary tree, it takes 2 s with a limit of 20,000, 18 s with 50,000 and 98 s with 100,000. The last estimate, of 2 probes, took 3 s. At the default limit, the table takes 3 ms.
 3. **Estimating a wide, shallow tree can be slower than counting it.** Give the root two children with a million leaves each. The default options take 11 s, since each probe lists a million leaves again. With a budget of 3 million, it's counted exactly in 0.1 s.
+
+## Since then
+The ticket "Unsteady wide probes, false certainty and two long waits" settled all of the above. Both bugs are fixed, and so are the target that one solution could meet and the slow table. README.md gives the time to read a report, and wide, shallow trees, as limits. The other questions stand as built.
