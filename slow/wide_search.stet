@@ -1,5 +1,5 @@
 // Checks that wide probes come close to the 5.69e22 nodes of the README's search, whichever way
-// round it lists its children. It takes minutes, so build it with `stet build` and run it by hand.
+// round it lists its children. It can take over a minute, so build it and run it by hand.
 import random
 import sizeup { Options }
 
