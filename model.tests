@@ -4,6 +4,7 @@ import random
 import ./sizeup { OpenEstimate, Options, Outcome, Positive, ProbeCount, Report, Target }
 import ./tally { Facts, Tally }
 
+pub type Few = Int where 1 <= it <= 12
 pub type Color = red | green | blue
 
 // With three colors, these are the widths that can make a difference.

@@ -1,7 +1,7 @@
 import big { Integer }
-import ./model { Model, Sprout, color_widths, tally_of }
+import ./model { Few, Model, Sprout, color_widths, tally_of }
+import ./tests/trees { Canceled }
 
-type Few = Int where 1 <= it <= 12
 type Width = Int where 1 <= it <= 5
 
 fn whole(figures: Figures) -> Tally {
@@ -380,8 +380,6 @@ test "the largest costs add up without overflow" {
   found = estimate(0, n => if n == 0 { [1, 1] } else { [] }, edit rng, cost: _ => Int.max_value())
   expect found.total_reached().cost.rounded() == Integer.from_int(Int.max_value()).mul_int(3)
 }
-
-data Canceled {}
 
 test "a failure in listing children is passed on, from the count or from a probe" {
   stop = each(2, 50)

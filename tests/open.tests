@@ -5,27 +5,18 @@ import sizeup {
   Measure, OpenEstimate, Options, Outcome, ProbeCount, Report, Target, no_solutions, one_category,
   unit_cost,
 }
-import tasks
-import /model { Model, Sprout, color_widths, tally_of }
+import /model { Few, Model, Sprout, color_widths, tally_of }
+import ./trees {
+  Canceled, Choice, Lister, band, cancel, estimate_sets, is_found, is_refused, nanoseconds,
+  next_choices,
+}
 
-type Few = Int where 1 <= it <= 12
 type Lot = Int where 0 <= it <= 4
 type Lots = List<Lot> where it.size <= 8
-
-data Canceled {}
 
 // A node is its depth.
 fn full_tree(depth: Int) -> List<Int> {
   if depth < 20 { [depth + 1, depth + 1] } else { [] }
-}
-
-// Counts its listings of the full tree, and fails at just one of them.
-type Lister { fails_at: Int, listings: Int = 0 }
-
-fn Lister.list(edit self, depth: Int) -> List<Int> {
-  @listings += 1
-  if @listings == @fails_at { fail Canceled {} }
-  full_tree(depth)
 }
 
 fn add<E>(
@@ -50,32 +41,16 @@ fn report_of(opened: OpenEstimate<Int, Int>) -> Report {
   opened.report() else panic("it should have a report")
 }
 
-// The README's search for sets that add up to 1,000.
-data Choice { last: Int, sum: Int }
-
-fn next_choices(choice: Choice) -> List<Choice> {
-  last = choice.last + 1
-  if last > 100 or choice.sum + last > 1000 { return [] }
-  [Choice { last, sum: choice.sum }, Choice { last, sum: choice.sum + last }]
-}
-
-fn is_found(choice: Choice) -> Bool { choice.sum == 1000 }
-fn nanoseconds(_choice: Choice) -> sizeup.Cost { 20 }
-fn band(choice: Choice) -> Int { choice.sum / 25 }
-
 test "the README's search gives a single call's report after each lot" {
   set_time_limit(120s)
-  root = Choice { last: 0, sum: 0 }
-  var rng = random.new(1), opened = sizeup.open(root, next_choices, is_found, nanoseconds, band)
+  var rng = random.new(1)
+  var opened = sizeup.open(Choice {}, next_choices, is_found, nanoseconds, band)
   opened.add_probes(0, next_choices, edit rng, is_found, nanoseconds, band)
   expect opened.report() is none
 
   for (lot, probes) in [(1, 1), (399, 400), (600, 1000)] {
     opened.add_probes(lot, next_choices, edit rng, is_found, nanoseconds, band)
-    var fresh = random.new(1)
-    options = Options { probes }
-    expect opened.report()
-      == sizeup.estimate(root, next_choices, edit fresh, is_found, nanoseconds, band, options)
+    expect opened.report() == estimate_sets(band, Options { probes })
   }
 
   expect opened.report() is some(last)
@@ -100,24 +75,24 @@ test "lots add up to a single call" (sprouts: [Sprout], lots: Lots, budget: Few,
 }
 
 test "a failure keeps the probes that had finished, and nothing of the one that hadn't" {
-  var rng = random.new(each(0..3)), lister = Lister { fails_at: 52 }
-  var opened = sizeup.open(0, node => lister.list(node), options: Options { exact_budget: 1 })
-  expect lister.listings == 1 and opened.report() is none
+  var rng = random.new(each(0..3)), lister = Lister { tree: full_tree, fails_at: 52 }
+  var opened = sizeup.open(0, node => lister.children(node), options: Options { exact_budget: 1 })
+  expect lister.listings.size == 1 and opened.report() is none
 
-  expect add(edit opened, 10, node => lister.list(node), edit rng) fails Canceled {}
+  expect add(edit opened, 10, node => lister.children(node), edit rng) fails Canceled {}
   expect report_of(opened).probes.size == 2
 
-  add(edit opened, 3, node => lister.list(node), edit rng)
+  add(edit opened, 3, node => lister.children(node), edit rng)
   found = report_of(opened)
-  expect lister.listings == 52 + 3 * 20 and found.probes.size == 5
+  expect lister.listings.size == 52 + 3 * 20 and found.probes.size == 5
   expect found.probes.all(probe => probe.tally == tally_of(2_097_151, 0, 2_097_151))
   expect "{found.levels[1].figures.nodes}" == "2"
   expect found.levels[1].source == :probed(5) and found.levels[20].source == :probed(5)
 }
 
 test "a failure in the exact count is passed on" {
-  var lister = Lister { fails_at: 3 }
-  expect sizeup.open(0, node => lister.list(node)) fails Canceled {}
+  var lister = Lister { tree: full_tree, fails_at: 3 }
+  expect sizeup.open(0, node => lister.children(node)) fails Canceled {}
 }
 
 test "a tree that fits has its report at once, and never gets a probe" {
@@ -167,14 +142,6 @@ test "a trial that never gets on target leaves the rest of the allowance to the 
   expect report_of(opened).probes.size == 16_000
 }
 
-// Says whether the request panics. It fails instead if it gets as far as a probe.
-fn is_refused(request: concurrent fn() fails Canceled) -> Bool {
-  tasks.isolated(() => request()) catch e { return e is tasks.StopReport(_) }
-  false
-}
-
-fn cancel(_node: Int) -> List<Int> fails Canceled { fail Canceled {} }
-
 test "a target out of range is refused before any probe, even for a tree that fits" {
   sim.allow_panics(1)
   root = each(0, 19)
@@ -207,14 +174,14 @@ test "a negative number of probes is refused" {
 test "a failed request keeps the estimate's finished probes, and none of the trial's" {
   // Opening lists children once, each probe does so 20 times, and the trial has 2 probes.
   (fails_at, kept) = each((2, 0), (41, 0), (42, 0), (62, 1), (121, 3))
-  var rng = random.new(1), lister = Lister { fails_at }
+  var rng = random.new(1), lister = Lister { tree: full_tree, fails_at }
   options = Options { exact_budget: 1, probes: 2 }
-  var opened = sizeup.open(0, node => lister.list(node), options: options)
+  var opened = sizeup.open(0, node => lister.children(node), options: options)
   target = Target { measure: :nodes, error: 0.01, allowance: 60 }
-  expect reach(edit opened, target, node => lister.list(node), edit rng) fails Canceled {}
+  expect reach(edit opened, target, node => lister.children(node), edit rng) fails Canceled {}
   expect opened.report()?.probes.size == if kept > 0 { kept } else { none }
 
-  expect reach(edit opened, target, node => lister.list(node), edit rng).is_met
+  expect reach(edit opened, target, node => lister.children(node), edit rng).is_met
   expect report_of(opened).probes.size == kept + 4
 }
 

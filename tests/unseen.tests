@@ -1,9 +1,7 @@
 // What a report says of solutions or cost that only the exact count found.
 import random
 import sizeup { Cost, Measure, Options, Report, Target, one_category, unit_cost }
-import /model { Model, Sprout, color_widths }
-
-type Few = Int where 1 <= it <= 12
+import /model { Few, Model, Sprout, color_widths }
 
 // The binary tree of height 20, whose root is 1.
 fn binary_tree(n: Int) -> List<Int> {

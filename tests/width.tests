@@ -1,64 +1,42 @@
 // The width, as a caller sees it.
 import random
 import sim
-import sizeup { OpenEstimate, Options, Report, Target, no_solutions, unit_cost }
-import tasks
-import /model { Model, Sprout, tally_of }
-
-type Few = Int where 1 <= it <= 12
-
-// The README's search for sets that add up to 1,000.
-data Choice { last: Int, sum: Int }
-
-fn next_choices(choice: Choice) -> List<Choice> {
-  last = choice.last + 1
-  if last > 100 or choice.sum + last > 1000 { return [] }
-  [Choice { last, sum: choice.sum }, Choice { last, sum: choice.sum + last }]
-}
-
-fn estimate_sets(options: Options) -> Report {
-  var rng = random.new(1)
-  sizeup.estimate(
-    Choice { last: 0, sum: 0 },
-    next_choices,
-    edit rng,
-    is_solution: choice => choice.sum == 1000,
-    cost: _ => 20,
-    category: choice => choice.sum / 25,
-    options,
-  )
-}
+import sizeup { OpenEstimate, Options, ProbeCount, Report, Target, no_solutions, unit_cost }
+import /model { Few, Model, Sprout, tally_of }
+import ./trees { Lister, band, cancel, estimate_sets, is_refused }
 
 test "a width of 41 changes nothing in the README's search" {
   set_time_limit(120s)
-  found = estimate_sets(Options { width: 41 })
-  expect found == estimate_sets(Options {})
+  found = estimate_sets(band, Options { width: 41 })
+  expect found == estimate_sets(band, Options {})
   expect "{found}".lines()[1] == "  nodes: 5.72e22 (standard error 1.4%)"
 }
 
-// The root is 0, and has the leaves 1 to 50. With a tail, the first of those has a child, 51.
-type Fan { has_tail: Bool = false, listed: List<Int> = [] }
+// The root is 0, and has the leaves 1 to 50.
+fn fan(node: Int) -> List<Int> {
+  if node == 0 { List.filled_by(50, at => at + 1) } else { [] }
+}
 
-fn Fan.children(edit self, node: Int) -> List<Int> {
-  @listed.push(node)
-  match node {
-    0 => List.filled_by(50, at => at + 1)
-    1 if @has_tail => [51]
-    else => []
-  }
+fn fan_with_tail(node: Int) -> List<Int> {
+  if node == 1 { [51] } else { fan(node) }
 }
 
 fn own_category(node: Int) -> Int { node }
 
-fn Fan.open(edit self, options: Options) -> OpenEstimate<Int, Int> {
-  sizeup.open(0, node => @children(node), category: own_category, options: options)
+fn open(edit lister: Lister, options: Options) -> OpenEstimate<Int, Int> {
+  sizeup.open(0, node => lister.children(node), category: own_category, options: options)
 }
 
-// Adds one probe, and returns the nodes whose children it listed.
-fn Fan.probe(edit self, edit opened: OpenEstimate<Int, Int>, edit rng: random.Rng) -> List<Int> {
-  @listed.clear()
-  opened.add_probes(1, node => @children(node), edit rng, no_solutions, unit_cost, own_category)
-  @listed
+// Adds probes, and returns the nodes whose children they listed.
+fn add(
+  edit opened: OpenEstimate<Int, Int>,
+  count: ProbeCount,
+  edit lister: Lister,
+  edit rng: random.Rng,
+) -> List<Int> {
+  earlier = lister.listings.size
+  opened.add_probes(count, n => lister.children(n), edit rng, no_solutions, unit_cost, own_category)
+  lister.listings[earlier..]
 }
 
 fn all_give(report: Report?, probes: Int, nodes: Int) -> Bool {
@@ -68,42 +46,42 @@ fn all_give(report: Report?, probes: Int, nodes: Int) -> Bool {
 }
 
 test "the width doesn't limit the exact count" {
-  var fan = Fan {}
-  expect fan.open(Options { width: 1 }).report()?.total is some(:exact(total))
+  var lister = Lister { tree: fan }
+  expect open(edit lister, Options { width: 1 }).report()?.total is some(:exact(total))
     and "{total.nodes}" == "51"
-  expect fan.listed.size == 51
+  expect lister.listings.size == 51
 }
 
 test "a probe lists the children of as many nodes as the width, or of all that it has" {
   widths: List<(Int?, Int)> = [(1, 10), (4, 40), (49, 490), (50, 500), (51, 500), (none, 500)]
   (width, listings) = widths[each(0..6)]
-  var rng = random.new(each(0..5)), fan = Fan {}
-  var opened = fan.open(Options { exact_budget: 1, width })
-  expect fan.listed.size == 1
+  var rng = random.new(each(0..5)), lister = Lister { tree: fan }
+  var opened = open(edit lister, Options { exact_budget: 1, width })
+  expect lister.listings.size == 1
 
-  opened.add_probes(10, node => fan.children(node), edit rng, no_solutions, unit_cost, own_category)
-  expect fan.listed.size == 1 + listings and all_give(opened.report(), 10, 51)
+  expect add(edit opened, 10, edit lister, edit rng).size == listings
+  expect all_give(opened.report(), 10, 51)
 }
 
 test "the width applies to the nodes that the exact count left unopened" {
-  var rng = random.new(each(0..5)), fan = Fan { has_tail: true }
-  var opened = fan.open(Options { exact_budget: 51, width: 4 })
-  expect fan.listed == [0, 1]
+  var rng = random.new(each(0..5)), lister = Lister { tree: fan_with_tail }
+  var opened = open(edit lister, Options { exact_budget: 51, width: 4 })
+  expect lister.listings == [0, 1]
 
   for _ in 0..10 {
-    listed = fan.probe(edit opened, edit rng)
-    expect listed.size == 5 and listed.count(node => 2 <= node <= 50) == 4 and listed.has(51)
+    parents = add(edit opened, 1, edit lister, edit rng)
+    expect parents.size == 5 and parents.count(node => 2 <= node <= 50) == 4 and parents.has(51)
   }
 
   expect all_give(opened.report(), 10, 52)
 }
 
 test "the width applies to a trial, and to the probes that follow it" {
-  var rng = random.new(each(0..5)), fan = Fan {}
-  var opened = fan.open(Options { exact_budget: 1, width: 4, probes: 2 })
+  var rng = random.new(each(0..5)), lister = Lister { tree: fan }
+  var opened = open(edit lister, Options { exact_budget: 1, width: 4, probes: 2 })
   outcome = opened.reach(
     Target { measure: :nodes, error: 0.1, allowance: 6 },
-    node => fan.children(node),
+    node => lister.children(node),
     edit rng,
     no_solutions,
     unit_cost,
@@ -111,18 +89,8 @@ test "the width applies to a trial, and to the probes that follow it" {
   )
 
   expect outcome.is_met and all_give(outcome.trial, 2, 51) and all_give(opened.report(), 4, 51)
-  expect fan.listed.size == 1 + 24
+  expect lister.listings.size == 1 + 24
 }
-
-data Listed {}
-
-// Says whether the call panics. It fails instead if it gets as far as listing children.
-fn is_refused(call: concurrent fn() fails Listed) -> Bool {
-  tasks.isolated(() => call()) catch e { return e is tasks.StopReport(_) }
-  false
-}
-
-fn stop(_node: Int) -> List<Int> fails Listed { fail Listed {} }
 
 test "a width below 1 is refused before any children are listed" {
   sim.allow_panics(1)
@@ -131,9 +99,9 @@ test "a width below 1 is refused before any children are listed" {
   expect (width < 1) == is_refused(() => {
     var rng = random.new(1)
     if is_open {
-      _ = sizeup.open(0, stop, options: Options { width })
+      _ = sizeup.open(0, cancel, options: Options { width })
     } else {
-      _ = sizeup.estimate(0, stop, edit rng, options: Options { width })
+      _ = sizeup.estimate(0, cancel, edit rng, options: Options { width })
     }
   })
 }
