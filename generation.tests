@@ -36,11 +36,11 @@ test "a node is kept in proportion to its weight" {
 }
 
 // With so few weights, most generations have a tie.
-type Weight = Int where 1 <= it <= 3
+type LightWeight = Int where 1 <= it <= 3
 
 // How likely each set of survivors is, with their new weights, if the categories come in this
 // order.
-fn survivor_odds(weights: [Weight], order: [Int], width: Width) -> Map<List<(Int, Int)>, F64> {
+fn survivor_odds(weights: [LightWeight], order: [Int], width: Width) -> Map<List<(Int, Int)>, F64> {
   var dice = Odometer(), odds = Map<List<(Int, Int)>, F64>()
   loop {
     var generation = Generation<Int, Int>.new()
@@ -56,7 +56,7 @@ fn survivor_odds(weights: [Weight], order: [Int], width: Width) -> Map<List<(Int
 }
 
 test "over all outcomes, the order of the categories makes no difference to a width" (
-  weights: [Weight; 4],
+  weights: [LightWeight; 4],
   seed: u8,
 ) {
   var rng = random.new(seed), order = [0, 1, 2, 3]

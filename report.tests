@@ -1,16 +1,13 @@
 import big { Integer }
+import ./by_hand { report_from, shallow_probes }
 import ./descent { Descent }
 import ./model { tally_of }
-import ./survey { Survey, exact_report }
+import ./survey { exact_report }
 
-fn probed(descents: [Descent]) -> Report {
-  var survey = Survey([tally_of(1, 0, 5)], Tally.zero())
-  for descent in descents { survey.add(descent) }
-  survey.report()
-}
+const root: Tally = tally_of(1, 0, 5)
 
 fn uneven(is_cut_off: Bool) -> Report {
-  probed([
+  report_from(root, [
     Descent { levels: [tally_of(9, 0, 5)], is_cut_off: false },
     Descent { levels: [tally_of(9, 0, 5), tally_of(20, 3, 0)], is_cut_off },
   ])
@@ -41,8 +38,8 @@ test "a cut-off probe is in the first line" {
 }
 
 test "a single probe has no error to show, and finding no solution doesn't rule one out" {
-  lines = "{probed([Descent { levels: [tally_of(9, 0, 5)], is_cut_off: false }])}"
-  expect lines.lines()[1..4] == ["  nodes: 10", "  solutions: 0 (none seen)", "  cost: 10"]
+  found = report_from(root, shallow_probes([tally_of(9, 0, 5)]))
+  expect "{found}".lines()[1..4] == ["  nodes: 10", "  solutions: 0 (none seen)", "  cost: 10"]
 }
 
 test "the table says where each depth's figures came from" {
@@ -56,11 +53,10 @@ test "the table says where each depth's figures came from" {
 
 test "a trial's cut-off probe is in the first line too" {
   is_cut_off = each(false, true)
-  var survey = Survey([tally_of(1, 0, 5)], Tally.zero())
-  survey.note_cut_off_trial()
-  survey.add(Descent { levels: [tally_of(9, 0, 5)], is_cut_off })
+  descent = Descent { levels: [tally_of(9, 0, 5)], is_cut_off }
+  found = report_from(root, [descent], has_cut_off_trial: true)
   own = if is_cut_off { 1 } else { 0 }
-  expect "{survey.report()}".lines()[0]
+  expect "{found}".lines()[0]
     == "Estimated only to depth 1, with {own} of 1 probe cut off (a trial's probe was cut off):"
 }
 

@@ -218,7 +218,7 @@ test "a listed node is asked about once, unless it adds nothing" (sprouts: [Spro
 }
 
 // The root has two children: a leaf, and the first of a chain of 101 nodes.
-fn leaf_and_chain(node: Int) -> List<Int> {
+fn leaf_and_long_chain(node: Int) -> List<Int> {
   match node {
     0 => [-1, 1]
     1..=100 => [node + 1]
@@ -226,11 +226,12 @@ fn leaf_and_chain(node: Int) -> List<Int> {
   }
 }
 
-test "but an estimate can be below what its probes saw, and is right on average" {
+test "an estimate can be below what its probes saw, and still be right on average" {
   var sum = 0.0, runs_with_one = 0
   for seed in 0..1000 {
     var rng = random.new(seed)
-    found = estimate(0, leaf_and_chain, edit rng, options: Options { exact_budget: 2, probes: 3 })
+    found =
+      estimate(0, leaf_and_long_chain, edit rng, options: Options { exact_budget: 2, probes: 3 })
     nodes = found.total_reached().nodes
     sum += float(nodes)
     if found.probes.count(probe => probe.depth == 101) == 1 {

@@ -196,7 +196,7 @@ test "a target can be met though every probe is cut off" {
 }
 
 // The root's children are a leaf and the start of an endless chain.
-fn leaf_and_chain(node: Int) -> List<Int> {
+fn leaf_and_endless_chain(node: Int) -> List<Int> {
   match node {
     0 => [-1, 1]
     -1 => []
@@ -209,8 +209,8 @@ test "a trial's cut-off probe labels the total, even if none of the estimate's o
   target = Target { measure: :nodes, error: 0.5, allowance: 3 }
   var only_the_trial = 0
   for seed in 0..2000 {
-    var rng = random.new(seed), opened = sizeup.open(0, leaf_and_chain, options: options)
-    outcome = reach(edit opened, target, leaf_and_chain, edit rng)
+    var rng = random.new(seed), opened = sizeup.open(0, leaf_and_endless_chain, options: options)
+    outcome = reach(edit opened, target, leaf_and_endless_chain, edit rng)
     trial = outcome.trial else panic("the tree is over the budget")
     found = report_of(opened)
     expect not outcome.is_met and trial.probes.size == 1 and found.probes.size == 2
@@ -233,14 +233,15 @@ test "a trial's cut-off probe labels the total, even if none of the estimate's o
 test "the label stays though the trial then fails, and whatever later probes find" {
   options = Options { exact_budget: 1, probes: 50, depth_limit: 5 }
   target = Target { measure: :nodes, error: 0.5, allowance: 150 }
-  var rng = random.new(each(0..3)), opened = sizeup.open(0, leaf_and_chain, options: options)
+  var rng = random.new(each(0..3))
+  var opened = sizeup.open(0, leaf_and_endless_chain, options: options)
 
   // Listing node 5's child is the last thing that a cut-off probe does.
   var has_cut_one_off = false
   expect reach(edit opened, target, node => {
     if has_cut_one_off { fail Canceled {} }
     has_cut_one_off = node == 5
-    leaf_and_chain(node)
+    leaf_and_endless_chain(node)
   }, edit rng) fails Canceled {}
 
   expect opened.report() is none
@@ -258,7 +259,8 @@ fn is_on_target(report: Report, target: Target) -> Bool {
   error <= target.error and report.warnings.all(warning => warning.measure != target.measure)
 }
 
-// The ticket's trial, made of single calls that each start again from the same random numbers.
+// A trial as the README describes it, made of single calls that each start again from the same
+// random numbers.
 fn slow_trial(model: Model, options: Options, target: Target, edit rng: random.Rng) -> Report {
   before = rng
   var probes = options.probes

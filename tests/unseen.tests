@@ -49,7 +49,7 @@ fn fifty_leaves(n: Int) -> List<Int> {
   if n == 1 { List.filled_by(50, at => at + 2) } else { [] }
 }
 
-test "but a target is met if the probes find no nodes beyond the listed ones" {
+test "a target is met if the probes find no nodes beyond the listed ones" {
   target = Target { measure: :solutions, error: 0.1, allowance: 3000 }
   options = Options { exact_budget: 1 }
   (is_met, trial, found) = reach_for(7, fifty_leaves, options, target, each(0..3))
@@ -58,7 +58,7 @@ test "but a target is met if the probes find no nodes beyond the listed ones" {
 }
 
 // Returns a report, and the nodes that its probes tallied, which are those that they asked about.
-fn watch(model: Model, options: Options, seed: Int) -> (Report, List<Int>) {
+fn watch_tallies(model: Model, options: Options, seed: Int) -> (Report, List<Int>) {
   var rng = random.new(seed), opened = model.open(options), tallied = List<Int>()
   opened.add_probes(
     options.probes,
@@ -85,7 +85,7 @@ test "a measure has a standard error only if the probes found some, or had nowhe
   (probes, width) = (each(1, 3), each(color_widths))
   for exact_budget in 1..min(model.size(), 12) {
     options = Options { exact_budget, probes, depth_limit: limit - 1, width }
-    (found, tallied) = watch(model, options, seed)
+    (found, tallied) = watch_tallies(model, options, seed)
     for at, measure in Measure.all {
       is_missed = not tallied.is_empty() and model.tally(tallied).get(measure).is_zero()
       is_zero = found.total_reached().get(measure).to_float() == 0.0

@@ -126,7 +126,7 @@ test "the category that stands for the most nodes goes on, wherever it comes" {
 
 // Sends one probe with a category for each node. Returns its report, and how many nodes it listed
 // the children of at each depth.
-fn watch(model: Model, options: Options, edit rng: random.Rng) -> (Report, List<Int>) {
+fn watch_listings(model: Model, options: Options, edit rng: random.Rng) -> (Report, List<Int>) {
   var listings = List.filled(model.height() + 1, 0), listed = Set<Int>()
   var opened =
     sizeup.open(0, node => model.children(node), category: own_category, options: options)
@@ -156,12 +156,12 @@ test "no probe is wider than the width, and one that never needs to be is unchan
   model = Model(sprouts)
   options = Options { exact_budget: budget, depth_limit: limit - 1 }
   var free_rng = random.new(seed)
-  (free, free_listings) = watch(model, options, edit free_rng)
+  (free, free_listings) = watch_listings(model, options, edit free_rng)
   first_unused = free_rng.next()
   widest = free_listings.max() else panic("there's always a root")
   for width in 1..=widest + 1 {
     var rng = random.new(seed)
-    (found, listings) = watch(model, Options { ..options, width }, edit rng)
+    (found, listings) = watch_listings(model, Options { ..options, width }, edit rng)
     expect listings.max() == min(width, widest)
     if width >= widest { expect found == free and rng.next() == first_unused }
   }
