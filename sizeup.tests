@@ -1,6 +1,7 @@
 import big { Integer }
+import sim
 import ./model { Few, Model, Sprout, color_widths, tally_of }
-import ./tests/trees { Canceled }
+import ./tests/trees { Canceled, cancel, is_refused }
 
 type Width = Int where 1 <= it <= 5
 
@@ -63,6 +64,23 @@ test "the default budget is 10,000 nodes" {
   found = estimate(0, n => List.filled(if n == 0 { size - 1 } else { 0 }, 1), edit rng)
   expect (found.total is :exact(_)) == (size == 10_000)
   expect found.total_reached().nodes.rounded().to_int() == size
+}
+
+test "an option out of range is refused before any children are listed" {
+  sim.allow_panics(1)
+  (exact_budget, probes, depth_limit, is_in_range) = each(
+    (1, 1, 0, true),
+    (1, 1, 1 << 56, true),
+    (0, 1, 0, false),
+    (1, 0, 0, false),
+    (1, 1, -1, false),
+    (1, 1, (1 << 56) + 1, false),
+  )
+
+  expect is_in_range != is_refused(() => {
+    var rng = random.new(1)
+    _ = estimate(0, cancel, edit rng, options: Options { exact_budget, probes, depth_limit })
+  })
 }
 
 // Nothing is merged, so nothing is left to chance, and the probes have to match the model.

@@ -31,6 +31,27 @@ test "probes list no children once the exact count has gone below the limit" {
     """
 }
 
+test "once the count has gone below the limit, a request calls nothing and draws no number" {
+  seed = each(0..3)
+  var rng = random.new(seed), untouched = random.new(seed)
+  var opened = sizeup.open(1, endless_binary_tree, options: Options { depth_limit: 5 })
+  outcome = opened.reach(
+    Target { measure: :nodes, error: 0.01, allowance: 3000 },
+    _ => panic("it listed children"),
+    edit rng,
+    is_solution: _ => panic("it asked about a solution"),
+    cost: _ => panic("it asked about a cost"),
+    category: _ => panic("it asked about a category"),
+  )
+
+  expect outcome.is_met and rng.next() == untouched.next()
+  expect opened.report() is some(found)
+    and "{found}".lines()[..2] == [
+      "Estimated only to depth 5, with 2,000 of 2,000 probes cut off (a trial's probe was cut off):",
+      "  nodes: 63 (standard error 0.0%)",
+    ]
+}
+
 test "no probe lists children below the limit, or at all if the count went there" (
   sprouts: [Sprout],
   pick: u8,
@@ -67,4 +88,12 @@ test "no probe lists children below the limit, or at all if the count went there
     expect probed.all(node => model.depths[node] <= depth_limit)
     if listed.any(node => model.depths[node] > depth_limit) { expect probed.is_empty() }
   }
+}
+
+test "the largest limit cuts nothing off" {
+  var rng = random.new(each(0..3))
+  options = Options { exact_budget: 1, depth_limit: 1 << 56 }
+  found = sizeup.estimate(0, n => if n == 0 { [1] } else { [] }, edit rng, options: options)
+  expect found.total is :estimated(total) and "{total.nodes}" == "2"
+  expect found.cut_off_count() == 0
 }

@@ -12,6 +12,12 @@ test "a width of 41 changes nothing in the README's search" {
   expect "{found}".lines()[1] == "  nodes: 5.72e22 (standard error 1.4%)"
 }
 
+test "a seed keeps its figures where the width is exceeded" {
+  found = estimate_sets(choice => choice.sum, Options { width: 41, probes: 100 })
+  expect "{found}".lines()[1..3]
+    == ["  nodes: 3.55e22 (standard error 50.6%)", "  solutions: 3.77e20 (standard error 47.5%)"]
+}
+
 // The root is 0, and has the leaves 1 to 50.
 fn fan(node: Int) -> List<Int> {
   if node == 0 { List.filled_by(50, at => at + 1) } else { [] }
@@ -90,6 +96,27 @@ test "the width applies to a trial, and to the probes that follow it" {
 
   expect outcome.is_met and all_give(outcome.trial, 2, 51) and all_give(opened.report(), 4, 51)
   expect lister.listings.size == 1 + 24
+}
+
+// The root is -1, and its one child is the root of the fan.
+fn fan_on_stem(node: Int) -> List<Int> {
+  if node == -1 { [0] } else { fan(node) }
+}
+
+test "a probe tallies all of its categories before it narrows them" {
+  var rng = random.new(each(0..5)), lister = Lister { tree: fan_on_stem }
+  found = sizeup.estimate(
+    -1,
+    node => lister.children(node),
+    edit rng,
+    is_solution: node => node == 7,
+    cost: node => max(node, 1),
+    category: own_category,
+    options: Options { exact_budget: 1, width: 4, probes: 10 },
+  )
+
+  expect found.probes.size == 10 and lister.listings.size == 51
+  expect found.probes.all(probe => probe.tally == tally_of(52, 1, 1277))
 }
 
 test "a width below 1 is refused before any children are listed" {
