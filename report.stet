@@ -60,14 +60,27 @@ pub fn Report.cut_off_count(self) -> Size { @probes.count(probe => probe.is_cut_
 // listed ones and found none of the measure there. It only knows what the probes saw, so it's too
 // hopeful if they all missed a large subtree.
 pub fn Report.relative_error(self, measure: Measure) -> F64? {
-  if @total is :exact(_) { return 0.0 }
-  if @is_unseen_by_probes(measure) { return none }
-  spread.relative_error(@probes.map(probe => probe.tally.get(measure)))
+  match @accuracy(measure) {
+    :exact => 0.0
+    :standard_error(error) => error
+    :none_seen | :none_seen_by_probes | :single_probe => none
+  }
 }
 
-// Such probes all agree, but that says nothing about the nodes that they missed.
-fn Report.is_unseen_by_probes(self, measure: Measure) -> Bool {
-  @has_more_than_listed(:nodes) and not @has_more_than_listed(measure)
+// A total's standard error, or the reason that it has none.
+type Accuracy = exact | standard_error(F64) | none_seen | none_seen_by_probes | single_probe
+
+fn Report.accuracy(self, measure: Measure) -> Accuracy {
+  if @total is :exact(_) { return :exact }
+  if @probes.all(probe => probe.tally.get(measure).is_zero()) { return :none_seen }
+
+  // Such probes all agree, but that says nothing about the nodes that they missed.
+  if @has_more_than_listed(:nodes) and not @has_more_than_listed(measure) {
+    return :none_seen_by_probes
+  }
+
+  totals = @probes.map(probe => probe.tally.get(measure))
+  if spread.relative_error(totals) is some(error) { :standard_error(error) } else { :single_probe }
 }
 
 fn Report.has_more_than_listed(self, measure: Measure) -> Bool {

@@ -30,11 +30,12 @@ fn Report.heading(self) -> Text {
 }
 
 fn Report.error_note(self, measure: Measure) -> Text {
-  if @total is :exact(_) { return "" }
-  if @probes.all(probe => probe.tally.get(measure).is_zero()) { return " (none seen)" }
-  if @is_unseen_by_probes(measure) { return " (none seen by probes)" }
-  error = @relative_error(measure) else return ""
-  " (standard error {percent(error)})"
+  match @accuracy(measure) {
+    :standard_error(error) => " (standard error {percent(error)})"
+    :none_seen => " (none seen)"
+    :none_seen_by_probes => " (none seen by probes)"
+    :exact | :single_probe => ""
+  }
 }
 
 pub Warning is Shown {
