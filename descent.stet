@@ -2,8 +2,8 @@
 import big { Integer }
 import ./dice { Dice }
 import ./generation { Generation, are_groups_of, by_category }
+import ./positive { Positive }
 import ./tally { Facts, Measure, Tally, added }
-import ./thinning { Width }
 import ./top { Frontier }
 import ./truth {
   branches_uniformly, ends_at, has_leaf, is_among, is_same_for_all, is_uniform, nodes_above, row_at,
@@ -60,7 +60,7 @@ pub fn Start.descend<Node: Owned + Copy, Category: Key + Owned + Copy, E>(
   self,
   root: ProofOnly<Node>,
   depth_limit: Size,
-  width: Width?,
+  width: Positive?,
   children: fn(Node) -> List<Node> fails E,
   facts: fn(Node) -> Facts,
   category: fn(Node) -> Category,
@@ -247,7 +247,7 @@ spec fn Start.is_sampled_by(
 fn Start.sample_unlisted<Node: Owned + Copy, Category: Key + Owned + Copy, E>(
   self,
   root: ProofOnly<Node>,
-  width: Width?,
+  width: Positive?,
   children: fn(Node) -> List<Node> fails E,
   category: fn(Node) -> Category,
   edit dice: any Dice,

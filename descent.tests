@@ -1,6 +1,5 @@
 import big { Integer }
 import random
-import ./dice { Choices }
 import ./model { Color, Model, Sprout, color_widths }
 import ./odometer { Odometer, small }
 import ./sizeup { Figures, Options }
@@ -16,7 +15,7 @@ fn probe(
   model: Model,
   start: Start<Int, Color>,
   limit: Size,
-  width: Width?,
+  width: Positive?,
   edit dice: any Dice,
 ) -> Descent {
   start.descend(
@@ -161,7 +160,7 @@ fn times_four(figures: Figures) -> [Int; 3] {
 type CountingDice { rng: random.Rng, weighings: Int = 0 }
 
 CountingDice is Dice {
-  fn pick(edit self, count: Choices) -> Int { @rng.pick(count) }
+  fn pick(edit self, count: Positive) -> Int { @rng.pick(count) }
   fn pick_large(edit self, count: Integer) -> Integer { @rng.pick_large(count) }
 
   fn wins(edit self, part: Integer, whole: Integer) -> Bool {

@@ -2,10 +2,11 @@
 // every outcome, and work out the exact average of a probe.
 import big { Integer, Nat }
 import random
+import ./positive { Positive }
 
 pub trait Dice {
   // Returns a number from 0 to `count - 1`, each equally likely.
-  pick(edit self, count: Choices) -> Int
+  pick(edit self, count: Positive) -> Int
 
   // The same, for a count of 1 or more that may be too large for an Int.
   pick_large(edit self, count: Integer) -> Integer
@@ -14,10 +15,8 @@ pub trait Dice {
   wins(edit self, part: Integer, whole: Integer) -> Bool
 }
 
-pub type Choices = Int where it >= 1
-
 pub random.Rng is Dice {
-  fn pick(edit self, count: Choices) -> Int { @below(count) }
+  fn pick(edit self, count: Positive) -> Int { @below(count) }
 
   fn pick_large(edit self, count: Integer) -> Integer {
     Integer.from_sign_and_magnitude(false, draw_below(edit self, count.magnitude))

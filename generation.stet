@@ -2,8 +2,9 @@
 // "Heuristic Sampling" (1992). With a single category, it's Knuth's random walk (1975).
 import big { Integer }
 import ./dice { Dice, shuffle }
+import ./positive { Positive }
 import ./tally { Facts, Measure, Tally }
-import ./thinning { Width, thin }
+import ./thinning { thin }
 import ./truth {
   families_add_up, has_leaf, is_among, is_same_for_all, row_at, share_of, true_amount,
 }
@@ -27,7 +28,7 @@ pub spec fn Generation.weight(self) -> Int {
   @members.values().sum(member => member.weight.value())
 }
 
-pub spec fn Generation.is_within(self, width: Width?) -> Bool {
+pub spec fn Generation.is_within(self, width: Positive?) -> Bool {
   if width is some(most) { @members.size <= most } else { true }
 }
 
@@ -112,7 +113,7 @@ pub spec fn Generation.keeps_nodes_of(self, wider: Generation<Node, Category>) -
 
 // Keeps no more members than the width, and passes the others' weight on to them. If there's
 // nothing to drop, it uses no random numbers, so a width that's never exceeded changes no report.
-pub fn Generation.narrow(edit self, width: Width?, edit dice: any Dice) {
+pub fn Generation.narrow(edit self, width: Positive?, edit dice: any Dice) {
   claim @is_within(width)
   claim if (old @members).size <= (width else Int.max_value()) {
     identical(self, old self) and identical(dice, old dice)

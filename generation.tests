@@ -40,7 +40,11 @@ type LightWeight = Int where 1 <= it <= 3
 
 // How likely each set of survivors is, with their new weights, if the categories come in this
 // order.
-fn survivor_odds(weights: [LightWeight], order: [Int], width: Width) -> Map<List<(Int, Int)>, F64> {
+fn survivor_odds(
+  weights: [LightWeight],
+  order: [Int],
+  width: Positive,
+) -> Map<List<(Int, Int)>, F64> {
   var dice = Odometer(), odds = Map<List<(Int, Int)>, F64>()
   loop {
     var generation = Generation<Int, Int>.new()

@@ -1,6 +1,7 @@
 // Lets a test go through every outcome of some random choices.
 import big { Integer }
-import ./dice { Choices, Dice }
+import ./dice { Dice }
+import ./positive { Positive }
 
 // Dice that give each possible series of outcomes in turn, like an odometer. The probability of the
 // current series is `numerator / denominator`.
@@ -8,7 +9,7 @@ pub type Odometer { rolls: List<Roll> = [], at: Size = 0, numerator: Int = 1, de
 data Roll { outcome: Int, count: Int }
 
 pub Odometer is Dice {
-  fn pick(edit self, count: Choices) -> Int {
+  fn pick(edit self, count: Positive) -> Int {
     @denominator *= count
     @roll(count)
   }

@@ -2,11 +2,11 @@
 import random
 import ./descent { Start }
 import ./generation { Generation }
+import ./options { Options }
 import ./report { Report }
 import ./survey { Survey }
 import ./tally { Cost, Facts, Measure, Tally, added }
 import ./target { Target }
-import ./thinning { Width }
 import ./top { Frontier, tally_each }
 import ./truth {
   are_true, branches_uniformly, deeper_has_more, fits, is_tally_of, nodes_above, row_at, sees_all,
@@ -19,9 +19,7 @@ part proofs/prober
 pub type Prober<Node: Owned + Copy, Category: Key + Owned + Copy> {
   pub readonly root: ProofOnly<Node>,
   pub readonly start: Start<Node, Category>,
-  pub readonly budget: ProofOnly<Int>,
-  pub readonly depth_limit: Size,
-  pub readonly width: Width?,
+  pub readonly options: Options,
 }
 
 // The prober starts where the budget ran out, and the survey has only the true count and probes
@@ -35,24 +33,26 @@ pub spec fn Prober.is_true_with(
 ) -> Bool {
   above = nodes_above(@root, children, @start.depth).size
   @start.is_in(@root, children)
-    and above <= @budget < above + @start.frontier.listed.size
-    and @start.frontier.is_first_over(@root, children, @start.depth, @budget)
-    and not fits(@root, children, @budget)
-    and (if @start.depth > @depth_limit {
+    and above <= @options.exact_budget < above + @start.frontier.listed.size
+    and @start.frontier.is_first_over(@root, children, @start.depth, @options.exact_budget)
+    and not fits(@root, children, @options.exact_budget)
+    and (if @start.depth > @options.depth_limit {
       every measure: Measure { @start.listed_tally.get(measure).value() == 0 }
     } else {
       @start.has_true_tally(node => Facts { is_solution: is_solution(node), cost: cost(node) })
     })
     and survey.lists(@start.listed_tally)
-    and survey.counted.size == min(@start.depth, @depth_limit + 1)
+    and survey.counted.size == min(@start.depth, @options.depth_limit + 1)
     and are_true(survey.counted, @root, children, node => Facts {
       is_solution: is_solution(node),
       cost: cost(node),
     })
-    and survey.counted.size + survey.probed.size <= @depth_limit + 1
-    and (not survey.has_cut_off_trial or row_at(@root, children, @depth_limit + 1).size > 0)
+    and survey.counted.size + survey.probed.size <= @options.depth_limit + 1
+    and (not survey.has_cut_off_trial or row_at(@root, children, @options.depth_limit + 1).size > 0)
     and every probe in survey.probes {
-      probe.keeps_rules(@root, children, is_solution, cost, @budget, @depth_limit)
+      probe.keeps_rules(
+        @root, children, is_solution, cost, @options.exact_budget, @options.depth_limit,
+      )
     }
 }
 
@@ -61,22 +61,20 @@ pub fn Prober.new(
   root: Node,
   take frontier: Frontier<Node>,
   depth: Size,
-  budget: Int,
-  depth_limit: Size,
-  width: Width?,
+  options: Options,
   is_solution: fn(Node) -> Bool,
   cost: fn(Node) -> Cost,
   category: fn(Node) -> Category,
 ) -> Prober<Node, Category> {
   // Nodes below the limit add nothing, so the caller isn't asked about them.
-  listed_tally = if depth <= depth_limit {
+  listed_tally = if depth <= options.depth_limit {
     tally_each(frontier.listed, node => Facts { is_solution: is_solution(node), cost: cost(node) })
   } else {
     Tally.zero()
   }
 
   start = Start(frontier, listed_tally, depth, category)
-  Prober { root: proof_only(root), start, budget: proof_only(budget), depth_limit, width }
+  Prober { root: proof_only(root), start, options }
 }
 
 // Adds one probe to the survey, or nothing if it fails.
@@ -89,7 +87,7 @@ pub fn Prober.send<Node: Owned + Copy, Category: Key + Owned + Copy, E>(
   cost: fn(Node) -> Cost,
   category: fn(Node) -> Category,
 ) fails E {
-  claim before Generation<Node, Category>.next(parents) { parents.is_within(@width) }
+  claim before Generation<Node, Category>.next(parents) { parents.is_within(@options.width) }
   claim if fails { identical(survey, old survey) }
   claim if succeeds {
     survey.probes.size == old survey.probes.size + 1
@@ -104,8 +102,8 @@ pub fn Prober.send<Node: Owned + Copy, Category: Key + Owned + Copy, E>(
 
   descent = @start.descend(
     @root,
-    @depth_limit,
-    @width,
+    @options.depth_limit,
+    @options.width,
     children,
     node => Facts { is_solution: is_solution(node), cost: cost(node) },
     category,
@@ -131,47 +129,56 @@ pub fn Prober.send<Node: Owned + Copy, Category: Key + Owned + Copy, E>(
       )
     }
 
-    prove latest.ends_truly(@root, children, @depth_limit)
-    prove if branches_uniformly(@root, children, @depth_limit) {
-      latest.is_true(@root, children, is_solution, cost, @depth_limit)
+    prove latest.ends_truly(@root, children, @options.depth_limit)
+    prove if branches_uniformly(@root, children, @options.depth_limit) {
+      latest.is_true(@root, children, is_solution, cost, @options.depth_limit)
     }
 
     @start.frontier.bounds_seen(
-      @root, children, is_solution, cost, @start.depth, @budget, @depth_limit, latest.tally,
+      @root, children, is_solution, cost, @start.depth, @options.exact_budget, @options.depth_limit,
+      latest.tally,
     )
 
-    prove if sees_all(@root, children, @budget, @depth_limit) {
-      is_tally_of(latest.tally, nodes_above(@root, children, @depth_limit + 1), is_solution, cost)
+    prove if sees_all(@root, children, @options.exact_budget, @options.depth_limit) {
+      is_tally_of(
+        latest.tally,
+        nodes_above(@root, children, @options.depth_limit + 1),
+        is_solution,
+        cost,
+      )
     } by {
-      if @start.depth <= @depth_limit {
-        @start.frontier.leaves_nothing(@root, children, @start.depth, @budget, @depth_limit)
+      if @start.depth <= @options.depth_limit {
+        @start.frontier.leaves_nothing(
+          @root, children, @start.depth, @options.exact_budget, @options.depth_limit,
+        )
       }
     }
 
-    prove latest.keeps_rules(@root, children, is_solution, cost, @budget, @depth_limit)
+    prove latest.keeps_rules(
+      @root, children, is_solution, cost, @options.exact_budget, @options.depth_limit,
+    )
   }
 }
 
-// Sends `first` probes, and doubles their number until they're on target or it can't afford to.
+// Sends the options' probes, and doubles them until they're on target or it can't afford to.
 // They go in a survey of their own. All that the estimate's `survey` learns is whether one was cut
 // off, and it learns that at once, in case a later probe fails.
 pub fn Prober.run_trial<Node: Owned + Copy, Category: Key + Owned + Copy, E>(
   self,
   edit survey: Survey,
   target: Target,
-  first: Int,
   children: fn(Node) -> List<Node> fails E,
   edit rng: random.Rng,
   is_solution: fn(Node) -> Bool,
   cost: fn(Node) -> Cost,
   category: fn(Node) -> Category,
 ) -> Report fails E {
-  require 1 <= first <= target.trial_limit()
+  require @options.probes <= target.trial_limit()
 
-  claim before Generation<Node, Category>.next(parents) { parents.is_within(@width) }
+  claim before Generation<Node, Category>.next(parents) { parents.is_within(@options.width) }
   claim Prober.send.calls.size <= target.allowance / 3
   claim if succeeds { Prober.send.calls.size == result.probes.size }
-  claim if succeeds { target.is_finished_by(result, first) }
+  claim if succeeds { target.is_finished_by(result, @options.probes) }
 
   // The estimate gains no probe, and no label that isn't true.
   claim identical(survey.probes, old survey.probes)
@@ -186,12 +193,14 @@ pub fn Prober.run_trial<Node: Owned + Copy, Category: Key + Owned + Copy, E>(
   }
 
   claim if succeeds and @is_true_with(old survey, children, is_solution, cost) {
-    result.keeps_rules(@root, children, is_solution, cost, @budget, @depth_limit)
+    result.keeps_rules(
+      @root, children, is_solution, cost, @options.exact_budget, @options.depth_limit,
+    )
   }
 
-  var trial = Survey(survey.counted, @start.listed_tally), wanted = first
+  var trial = Survey(survey.counted, @start.listed_tally), wanted: Int = @options.probes
   loop {
-    invariant first <= wanted <= target.trial_limit() and trial.probes.size < wanted
+    invariant @options.probes <= wanted <= target.trial_limit() and trial.probes.size < wanted
     invariant Prober.send.calls.size == trial.probes.size
     invariant identical(survey.probes, old survey.probes)
     invariant survey.has_cut_off_trial

@@ -11,6 +11,8 @@ pub module
 import random
 import ./amount
 import ./generation { Generation }
+import ./options
+import ./positive
 import ./prober { Prober }
 import ./report
 import ./survey { Survey, exact_report }
@@ -30,7 +32,9 @@ pub type Figures = report.Figures
 pub type Fraction = target.Fraction
 pub type Level = report.Level
 pub type Measure = tally.Measure
+pub type Options = options.Options
 pub type Outcome = target.Outcome
+pub type Positive = positive.Positive
 pub type Probe = report.Probe
 pub type Report = report.Report
 pub type Source = report.Source
@@ -39,23 +43,7 @@ pub type Target = target.Target
 pub type Total = report.Total
 pub type Warning = report.Warning
 
-pub type Positive = Int where it >= 1
 pub type ProbeCount = Int where it >= 0
-
-pub data Options {
-  // A tree of up to this many nodes is counted exactly, however deep it is.
-  exact_budget: Positive = 10_000,
-
-  // How many probes `estimate` sends down a larger tree, and how many a trial starts with.
-  probes: Positive = 1000,
-
-  // The deepest depth that's estimated, where the root's is 0. It ends a probe of an endless tree.
-  depth_limit: Size = 1000,
-
-  // The most nodes whose children one probe may list at any one depth. None means no limit. A probe
-  // with more categories than this favors those that stand for the most nodes.
-  width: Positive? = none,
-}
 
 // Estimates the nodes, solutions and cost of the tree under `root`, in all and at each depth.
 //
@@ -179,7 +167,7 @@ pub type OpenEstimate<Node: Owned + Copy, Category: Key + Owned + Copy> {
   pub readonly options: Options,
   state: State<Node, Category>,
 }
-  claim if @state is :probed(prober, _) { prober.width == @options.width }
+  claim if @state is :probed(prober, _) { prober.options == @options }
 
 type State<Node: Owned + Copy, Category: Key + Owned + Copy> =
   | exact(List<Tally>)
@@ -220,10 +208,8 @@ pub spec fn OpenEstimate.is_of(
       })
       and row_at(root, children, counted.size - 1).size > 0
       and row_at(root, children, counted.size).size == 0
-    :probed(prober, survey) => identical(prober.root, root)
-      and prober.budget == @options.exact_budget
-      and prober.depth_limit == @options.depth_limit
-      and prober.is_true_with(survey, children, is_solution, cost)
+    :probed(prober, survey) =>
+      identical(prober.root, root) and prober.is_true_with(survey, children, is_solution, cost)
   }
 }
 
@@ -246,10 +232,7 @@ pub fn open<Node: Owned + Copy, Category: Key + Owned + Copy, E>(
   })
 
   frontier = top.frontier.take() else return OpenEstimate { options, state: :exact(top.levels) }
-  prober = Prober(
-    root, frontier, top.levels.size, options.exact_budget, options.depth_limit, options.width,
-    is_solution, cost, category,
-  )
+  prober = Prober(root, frontier, top.levels.size, options, is_solution, cost, category)
 
   // The count goes on past the depth limit, in case the whole tree fits. This one didn't.
   survey = Survey(top.levels.first_items(options.depth_limit + 1), prober.start.listed_tally)
@@ -365,17 +348,7 @@ pub fn OpenEstimate.reach<Node: Owned + Copy, Category: Key + Owned + Copy, E>(
   }
 
   :probed(prober, survey) = edit @state else return Outcome { is_met: true, trial: none }
-  trial = prober.run_trial(
-    edit survey,
-    target,
-    @options.probes,
-    children,
-    edit rng,
-    is_solution,
-    cost,
-    category,
-  )
-
+  trial = prober.run_trial(edit survey, target, children, edit rng, is_solution, cost, category)
   @add_probes(target.gain_after(trial), children, edit rng, is_solution, cost, category)
   found = @report() else panic("the allowance left some probes for the estimate")
   Outcome { is_met: target.accepts(trial) and target.accepts(found), trial }

@@ -3,7 +3,7 @@ import sim
 import ./model { Few, Model, Sprout, color_widths, tally_of }
 import ./tests/trees { Canceled, cancel, is_refused }
 
-type Width = Int where 1 <= it <= 5
+type Branching = Int where 1 <= it <= 5
 
 fn whole(figures: Figures) -> Tally {
   Tally {
@@ -111,26 +111,30 @@ test "with a category for each node, every figure is true" (sprouts: [Sprout], l
 }
 
 // A node is its depth and its position among its siblings.
-fn uniform_children(node: (Int, Int), widths: [Width]) -> List<(Int, Int)> {
-  width = widths.get(node.0) else return []
-  List.filled_by(width, position => (node.0 + 1, position))
+fn uniform_children(node: (Int, Int), branchings: [Branching]) -> List<(Int, Int)> {
+  branching = branchings.get(node.0) else return []
+  List.filled_by(branching, position => (node.0 + 1, position))
 }
 
-test "with uniform branching, every probe is right" (widths: [Width], budget: Few, kinds: Width) {
+test "with uniform branching, every probe is right" (
+  branchings: [Branching],
+  budget: Few,
+  kinds: Branching,
+) {
   var level = Integer.from_int(1), truth = Integer.from_int(1)
-  for width in widths {
-    level = level.mul_int(width)
+  for branching in branchings {
+    level = level.mul_int(branching)
     truth = truth.add(level)
   }
 
-  most: Positive? = each(none, 1, 2, 4)
+  width: Positive? = each(none, 1, 2, 4)
   var rng = random.new(budget)
   found = estimate(
     (0, 0),
-    node => uniform_children(node, widths),
+    node => uniform_children(node, branchings),
     edit rng,
     category: node => node.1 % kinds,
-    options: Options { exact_budget: budget, probes: 3, depth_limit: widths.size, width: most },
+    options: Options { exact_budget: budget, probes: 3, depth_limit: branchings.size, width },
   )
 
   expect found.total is not :cut_off(_) and found.total_reached().nodes.rounded() == truth

@@ -1,18 +1,16 @@
 // Chooses which of a probe's categories go on, when there are more of them than the width. This is
 // the resampling of Fearnhead and Clifford (2003), in whole numbers so that no weight is lost.
 import big { Integer }
-import ./dice { Choices, Dice }
+import ./dice { Dice }
+import ./positive { Positive }
 import ./spread { sum_of }
-
-// The most nodes whose children one probe may list at one depth.
-pub type Width = Int where it >= 1
 
 // The category at this position goes on, and now stands for `weight` nodes.
 pub data Survivor { at: Size, weight: Integer }
 
 // Chooses `width` different categories by their weights, which are positive and come heaviest
 // first. The survivors have all of the weight, and on average each category keeps its own.
-pub fn thin(weights: [Integer], width: Width, edit dice: any Dice) -> List<Survivor> {
+pub fn thin(weights: [Integer], width: Positive, edit dice: any Dice) -> List<Survivor> {
   require weights.size > width
 
   claim result.size == width
@@ -52,7 +50,7 @@ pub fn thin(weights: [Integer], width: Width, edit dice: any Dice) -> List<Survi
 }
 
 // Any of the shares is as likely as another to be rounded up, so each averages `total / count`.
-fn split_evenly(total: Integer, count: Choices, edit dice: any Dice) -> List<Integer> {
+fn split_evenly(total: Integer, count: Positive, edit dice: any Dice) -> List<Integer> {
   claim result.size == count and result.sum(share => share.value()) == total.value()
 
   even = total.div_rem_floor(Integer.from_int(count)) else panic("the count is positive")

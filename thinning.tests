@@ -7,7 +7,7 @@ type Weights = List<Weight> where it.size <= 8
 // How likely each category is to survive, and the weight that it's left with on average.
 data Odds { chance: F64 = 0.0, mean: F64 = 0.0 }
 
-fn odds_of(weights: [Int], width: Width) -> List<Odds> {
+fn odds_of(weights: [Int], width: Positive) -> List<Odds> {
   var dice = Odometer(), odds = List.filled(weights.size, Odds {})
   loop {
     for survivor in thin(weights.map(n => Integer.from_int(n)), width, edit dice) {

@@ -1,5 +1,6 @@
 // Counts the top of a tree exactly, one depth at a time, until the tree or the budget runs out.
 import big { Integer }
+import ./positive { Positive }
 import ./tally { Cost, Facts, Measure, Tally, added }
 import ./truth {
   is_tally_of, is_tally_of_seen, are_true, covers, covers_prefix, covers_seen, deeper_has_more,
@@ -8,9 +9,6 @@ import ./truth {
 }
 
 part proofs/top
-
-// How many nodes may be counted exactly. The root always is.
-pub type Budget = Int where it >= 1
 
 // `levels` has a tally for each depth that was counted in full. There's no frontier if those are
 // the whole tree.
@@ -46,9 +44,10 @@ pub spec fn Frontier.is_first_over(
   1 <= opened <= last.size and seen_after(root, children, depth - 1, opened - 1).size <= budget
 }
 
+// The root is always counted, so the budget is at least 1.
 pub fn count_top<Node: Owned + Copy, E>(
   root: Node,
-  budget: Budget,
+  budget: Positive,
   children: fn(Node) -> List<Node> fails E,
   facts: fn(Node) -> Facts,
 ) -> Top<Node> fails E {

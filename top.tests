@@ -1,6 +1,6 @@
 import ./model { Model, Sprout, tally_of }
 
-fn top_of(model: Model, budget: Budget) -> Top<Int> {
+fn top_of(model: Model, budget: Positive) -> Top<Int> {
   count_top(0, budget, node => model.children(node), node => model.facts(node))
 }
 

@@ -7,10 +7,10 @@ import sizeup
 const squares_per_second = 1e9
 
 // A row has to fit in a mask.
-type Width = Int where 1 <= it <= 63
+type BoardSize = Int where 1 <= it <= 63
 
 // Each mask has a bit for each square of the next row that a queen attacks from that direction.
-data Board { size: Width, placed: Int = 0, above: u64 = 0, left: u64 = 0, right: u64 = 0 }
+data Board { size: BoardSize, placed: Int = 0, above: u64 = 0, left: u64 = 0, right: u64 = 0 }
 
 fn Board.free_squares(self, rows_ahead: Int) -> u64 {
   attacked = @above | (@left <<% rows_ahead) | (@right >> rows_ahead)
@@ -42,7 +42,7 @@ fn room_left(board: Board) -> Int {
   room
 }
 
-fn size_up(size: Width) -> sizeup.Report {
+fn size_up(size: BoardSize) -> sizeup.Report {
   var rng = random.new(2027)
   sizeup.estimate(
     Board { size },

@@ -11,11 +11,15 @@ pub proof fn Prober.reports_truly(
   require @is_true_with(survey, children, is_solution, cost), not survey.probes.is_empty()
 
   claim if survey.report() returns found {
-    found.keeps_rules(@root, children, is_solution, cost, @budget, @depth_limit)
+    found.keeps_rules(
+      @root, children, is_solution, cost, @options.exact_budget, @options.depth_limit,
+    )
   }
 
   prove every depth: Int {
-    if depth >= @start.depth { nodes_above(@root, children, depth + 1).size > @budget }
+    if depth >= @start.depth {
+      nodes_above(@root, children, depth + 1).size > @options.exact_budget
+    }
   } by {
     @start.frontier.splits_row(@root, children, @start.depth)
     deeper_has_more(@root, children, @start.depth + 1, depth + 1)
@@ -38,7 +42,8 @@ pub proof fn Prober.reports_truly(
   }
 
   @start.frontier.is_just_seen(
-    @root, children, is_solution, cost, @start.depth, @budget, @depth_limit, survey.listed,
+    @root, children, is_solution, cost, @start.depth, @options.exact_budget, @options.depth_limit,
+    survey.listed,
   )
 
   if survey.report() returns found {
@@ -50,9 +55,13 @@ pub proof fn Prober.reports_truly(
       }
     }
 
-    prove found.counts_top(@root, children, is_solution, cost, @budget, @depth_limit)
+    prove found.counts_top(
+      @root, children, is_solution, cost, @options.exact_budget, @options.depth_limit,
+    )
     prove every probe in found.probes {
-      probe.keeps_rules(@root, children, is_solution, cost, @budget, @depth_limit)
+      probe.keeps_rules(
+        @root, children, is_solution, cost, @options.exact_budget, @options.depth_limit,
+      )
     }
 
     prove found.warns_truly()

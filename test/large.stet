@@ -6,21 +6,22 @@ import sizeup { Options, Target, no_solutions, one_category, unit_cost }
 data WrongCount { name: Text }
 
 // A node is its depth and its position among its siblings.
-fn run(name: Str, width: Size, kinds: Int, options: Options) {
+fn run(name: Str, branching: Size, kinds: Int, options: Options) {
   start = Clock.monotonic()
   height = options.depth_limit
   var rng = random.new(1)
   report = sizeup.estimate(
     (0, 0),
-    node => List.filled_by(if node.0 < height { width } else { 0 }, at => (node.0 + 1, at)),
+    node => List.filled_by(if node.0 < height { branching } else { 0 }, at => (node.0 + 1, at)),
     edit rng,
     category: node => node.1 % kinds,
     options: options,
   )
 
-  // The tree has (width^(height + 1) - 1) / (width - 1) nodes.
+  // The tree has (branching^(height + 1) - 1) / (branching - 1) nodes.
   nodes = report.total_reached().nodes
-  if nodes.rounded().mul_int(width - 1).add_int(1) != Integer.from_int(width).pow(height + 1) {
+  if nodes.rounded().mul_int(branching - 1).add_int(1)
+      != Integer.from_int(branching).pow(height + 1) {
     fail WrongCount { name }
   }
 
