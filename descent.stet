@@ -11,11 +11,11 @@ import ./truth {
 }
 
 // A frontier that's sorted by category once, so that a probe can sample it without reading it all.
-// `depth` is that of the listed nodes, and `listed_tally` is what they add to each probe.
+// `depth` is the unfinished one, and `unfinished_tally` is what its listed nodes add to each probe.
 pub type Start<Node: Owned + Copy, Category: Key + Owned + Copy> {
   pub readonly depth: Size,
-  listed: Map<Category, List<Node>>,
-  pub readonly listed_tally: Tally,
+  unfinished: Map<Category, List<Node>>,
+  pub readonly unfinished_tally: Tally,
   unopened: Map<Category, List<Node>>,
   pub readonly frontier: ProofOnly<Frontier<Node>>,
 }
@@ -23,13 +23,13 @@ pub type Start<Node: Owned + Copy, Category: Key + Owned + Copy> {
 // Probes from here carry on where the exact count of this tree stopped.
 pub spec fn Start.is_in(self, root: Node, children: fn(Node) -> List<Node>) -> Bool {
   @frontier.is_at(root, children, @depth)
-    and are_groups_of(@listed, @frontier.listed)
+    and are_groups_of(@unfinished, @frontier.unfinished)
     and are_groups_of(@unopened, @frontier.unopened)
 }
 
 pub spec fn Start.has_true_tally(self, facts: fn(Node) -> Facts) -> Bool {
   every measure: Measure {
-    @listed_tally.get(measure).value() == true_amount(@frontier.listed, measure, facts)
+    @unfinished_tally.get(measure).value() == true_amount(@frontier.unfinished, measure, facts)
   }
 }
 
@@ -38,20 +38,20 @@ pub data Descent { levels: List<Tally>, is_cut_off: Bool }
 
 pub fn Start.new(
   take frontier: Frontier<Node>,
-  take listed_tally: Tally,
+  take unfinished_tally: Tally,
   depth: Size,
   category: fn(Node) -> Category,
 ) -> Start<Node, Category> {
   claim result.depth == depth and identical(result.frontier, old frontier)
-  claim identical(result.listed_tally, old listed_tally)
-  claim are_groups_of(result.listed, old frontier.listed)
+  claim identical(result.unfinished_tally, old unfinished_tally)
+  claim are_groups_of(result.unfinished, old frontier.unfinished)
   claim are_groups_of(result.unopened, old frontier.unopened)
 
   Start {
     depth,
     frontier: proof_only(frontier),
-    listed: by_category(take frontier.listed, category),
-    listed_tally,
+    unfinished: by_category(take frontier.unfinished, category),
+    unfinished_tally,
     unopened: by_category(take frontier.unopened, category),
   }
 }
@@ -96,7 +96,7 @@ pub fn Start.descend<Node: Owned + Copy, Category: Key + Owned + Copy, E>(
   // It includes the tally of the nodes that the exact count listed.
   claim if succeeds and @is_in(root, children) and @depth <= depth_limit {
     every measure: Measure {
-      added(result.levels, measure) >= @listed_tally.get(measure).value()
+      added(result.levels, measure) >= @unfinished_tally.get(measure).value()
     }
   }
 
@@ -107,7 +107,7 @@ pub fn Start.descend<Node: Owned + Copy, Category: Key + Owned + Copy, E>(
       and @frontier.unopened.flat_map(children).size == 0
       and (@depth == depth_limit or row_at(root, children, @depth + 1).size == 0) {
     every measure: Measure {
-      added(result.levels, measure) == @listed_tally.get(measure).value()
+      added(result.levels, measure) == @unfinished_tally.get(measure).value()
     }
   }
 
@@ -285,13 +285,13 @@ fn Start.first_tally<Node: Owned + Copy, Category: Key + Owned + Copy, E>(
   facts: fn(Node) -> Facts,
 ) -> Tally {
   claim every measure: Measure {
-    result.get(measure).value() >= @listed_tally.get(measure).value()
+    result.get(measure).value() >= @unfinished_tally.get(measure).value()
   }
 
   claim if @is_sampled_by(unlisted, root, children)
       and @frontier.unopened.flat_map(children).size == 0 {
     every measure: Measure {
-      result.get(measure).value() == @listed_tally.get(measure).value()
+      result.get(measure).value() == @unfinished_tally.get(measure).value()
     }
   }
 
@@ -312,7 +312,7 @@ fn Start.first_tally<Node: Owned + Copy, Category: Key + Owned + Copy, E>(
     unlisted.has_true_amount(@frontier.unopened.flat_map(children), measure, facts)
   }
 
-  @listed_tally.plus(unlisted.tally(facts))
+  @unfinished_tally.plus(unlisted.tally(facts))
 }
 
 // The listed nodes join every probe, so that it can go on below them too.
@@ -335,7 +335,7 @@ fn Start.first_generation<Node: Owned + Copy, Category: Key + Owned + Copy, E>(
   }
 
   var generation = unlisted
-  generation.merge_groups(@listed, Integer.from_int(1), edit dice)
+  generation.merge_groups(@unfinished, Integer.from_int(1), edit dice)
   proof if is_sample { @frontier.splits_row(root, children, @depth) }
 
   generation

@@ -8,7 +8,12 @@ import ./top { count_top }
 fn start_of(model: Model, budget: Int) -> Start<Int, Color>? {
   top = count_top(0, budget, node => model.children(node), node => model.facts(node))
   frontier = try top.frontier
-  Start(frontier, model.tally(frontier.listed), top.levels.size, node => model.sprouts[node].color)
+  Start(
+    frontier,
+    model.tally(frontier.unfinished),
+    top.levels.size,
+    node => model.sprouts[node].color,
+  )
 }
 
 fn probe(
@@ -58,9 +63,9 @@ test "any set of equally heavy categories is as likely as another to go on toget
   // The leaves 1 to 5 were listed, or left unopened, or are the children of node 0.
   leaves: List<Int> = [1, 2, 3, 4, 5]
   frontier = each(
-    Frontier { listed: leaves, unopened: [] },
-    Frontier { listed: [-1], unopened: leaves },
-    Frontier { listed: [0], unopened: [] },
+    Frontier { unfinished: leaves, unopened: [] },
+    Frontier { unfinished: [-1], unopened: leaves },
+    Frontier { unfinished: [0], unopened: [] },
   )
 
   (width, sets) = each((1, 5), (2, 10), (3, 10), (4, 5))
@@ -176,7 +181,7 @@ fn colors_among(model: Model, nodes: [Int]) -> Int {
 test "a probe weighs each category of a family once at most" (sprouts: [Sprout], seed: u8) {
   model = Model(sprouts)
   start = start_of(model, 1 + Int(seed) % model.size()) else return
-  var dice = CountingDice { rng: random.new(seed) }, allowed = start.listed.size
+  var dice = CountingDice { rng: random.new(seed) }, allowed = start.unfinished.size
   _ = start.descend(
     proof_only(0),
     model.height(),

@@ -9,7 +9,7 @@ import ./tally { Cost, Facts, Measure, Tally, added }
 import ./target { Target }
 import ./top { Frontier, tally_each }
 import ./truth {
-  are_true, branches_uniformly, deeper_has_more, fits, is_tally_of, nodes_above, row_at, sees_all,
+  are_true, branches_uniformly, deeper_has_more, fits, is_tally_of, nodes_above, row_at, lists_all,
   true_amount, true_levels_add_up,
 }
 
@@ -33,15 +33,15 @@ pub spec fn Prober.is_true_with(
 ) -> Bool {
   above = nodes_above(@root, children, @start.depth).size
   @start.is_in(@root, children)
-    and above <= @options.exact_budget < above + @start.frontier.listed.size
+    and above <= @options.exact_budget < above + @start.frontier.unfinished.size
     and @start.frontier.is_first_over(@root, children, @start.depth, @options.exact_budget)
     and not fits(@root, children, @options.exact_budget)
     and (if @start.depth > @options.depth_limit {
-      every measure: Measure { @start.listed_tally.get(measure).value() == 0 }
+      every measure: Measure { @start.unfinished_tally.get(measure).value() == 0 }
     } else {
       @start.has_true_tally(node => Facts { is_solution: is_solution(node), cost: cost(node) })
     })
-    and survey.lists(@start.listed_tally)
+    and survey.lists(@start.unfinished_tally)
     and survey.counted.size == min(@start.depth, @options.depth_limit + 1)
     and are_true(survey.counted, @root, children, node => Facts {
       is_solution: is_solution(node),
@@ -67,13 +67,16 @@ pub fn Prober.new(
   category: fn(Node) -> Category,
 ) -> Prober<Node, Category> {
   // Nodes below the limit add nothing, so the caller isn't asked about them.
-  listed_tally = if depth <= options.depth_limit {
-    tally_each(frontier.listed, node => Facts { is_solution: is_solution(node), cost: cost(node) })
+  unfinished_tally = if depth <= options.depth_limit {
+    tally_each(frontier.unfinished, node => Facts {
+      is_solution: is_solution(node),
+      cost: cost(node),
+    })
   } else {
     Tally.zero()
   }
 
-  start = Start(frontier, listed_tally, depth, category)
+  start = Start(frontier, unfinished_tally, depth, category)
   Prober { root: proof_only(root), start, options }
 }
 
@@ -134,12 +137,12 @@ pub fn Prober.send<Node: Owned + Copy, Category: Key + Owned + Copy, E>(
       latest.is_true(@root, children, is_solution, cost, @options.depth_limit)
     }
 
-    @start.frontier.bounds_seen(
+    @start.frontier.bounds_listed(
       @root, children, is_solution, cost, @start.depth, @options.exact_budget, @options.depth_limit,
       latest.tally,
     )
 
-    prove if sees_all(@root, children, @options.exact_budget, @options.depth_limit) {
+    prove if lists_all(@root, children, @options.exact_budget, @options.depth_limit) {
       is_tally_of(
         latest.tally,
         nodes_above(@root, children, @options.depth_limit + 1),
@@ -198,7 +201,7 @@ pub fn Prober.run_trial<Node: Owned + Copy, Category: Key + Owned + Copy, E>(
     )
   }
 
-  var trial = Survey(survey.counted, @start.listed_tally), wanted: Int = @options.probes
+  var trial = Survey(survey.counted, @start.unfinished_tally), wanted: Int = @options.probes
   loop {
     invariant @options.probes <= wanted <= target.trial_limit() and trial.probes.size < wanted
     invariant Prober.send.calls.size == trial.probes.size

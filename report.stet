@@ -5,8 +5,8 @@ import ./amount { Amount, PowersOfTen }
 import ./spread
 import ./tally { Cost, Measure, Tally }
 import ./truth {
-  branches_uniformly, covers_seen, fits, has_leaf, is_tally_of, is_tally_of_seen, is_uniform,
-  nodes_above, row_at, sees_all,
+  branches_uniformly, covers_listed, fits, has_leaf, is_tally_of, is_tally_of_listed, is_uniform,
+  nodes_above, row_at, lists_all,
 }
 
 part report_rules, report_text

@@ -20,7 +20,7 @@ pub spec fn Report.keeps_rules<Node: Exact>(
     } else {
       @is_mean_of_probes()
         and @levels.size <= limit + 1
-        and is_tally_of_seen(@listed, root, children, is_solution, cost, budget, limit)
+        and is_tally_of_listed(@listed, root, children, is_solution, cost, budget, limit)
     })
     and @counts_top(root, children, is_solution, cost, budget, limit)
     and (every probe in @probes {
@@ -150,10 +150,10 @@ pub spec fn Probe.keeps_rules<Node: Exact>(
   opaque
 
   @ends_truly(root, children, limit)
-    and covers_seen(@tally, root, children, is_solution, cost, budget, limit)
+    and covers_listed(@tally, root, children, is_solution, cost, budget, limit)
     and (not branches_uniformly(root, children, limit)
       or @is_true(root, children, is_solution, cost, limit))
-    and (not sees_all(root, children, budget, limit)
+    and (not lists_all(root, children, budget, limit)
       or is_tally_of(@tally, nodes_above(root, children, limit + 1), is_solution, cost))
 }
 

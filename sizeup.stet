@@ -20,8 +20,8 @@ import ./tally { Facts, added }
 import ./target
 import ./top { count_top }
 import ./truth {
-  are_true, branches_uniformly, covers_seen, ends_at, fits, is_tally_of, is_tally_of_seen,
-  nodes_above, row_at, sees_all, true_amount, true_levels_add_up,
+  are_true, branches_uniformly, covers_listed, ends_at, fits, is_tally_of, is_tally_of_listed,
+  nodes_above, row_at, lists_all, true_amount, true_levels_add_up,
 }
 
 part proofs/sizeup
@@ -128,24 +128,24 @@ pub fn estimate<Node: Owned + Copy, Category: Key + Owned + Copy, E>(
 
   claim if succeeds { result.warns_truly() }
 
-  // No probe gives fewer nodes, fewer solutions or less cost than the exact count saw.
+  // No probe gives fewer nodes, fewer solutions or less cost than the exact count listed.
   claim if succeeds {
     every probe in result.probes {
-      covers_seen(
+      covers_listed(
         probe.tally, root, children, is_solution, cost, options.exact_budget, options.depth_limit,
       )
     }
   }
 
-  // If it saw every node down to the limit, every probe is right.
-  claim if succeeds and sees_all(root, children, options.exact_budget, options.depth_limit) {
+  // If it listed every node down to the limit, every probe is right.
+  claim if succeeds and lists_all(root, children, options.exact_budget, options.depth_limit) {
     covered = nodes_above(root, children, options.depth_limit + 1)
     every probe in result.probes { is_tally_of(probe.tally, covered, is_solution, cost) }
   }
 
-  // `listed` is just what it saw, so whatever a probe has beyond that is the probe's own find.
+  // `listed` has just those nodes, so whatever a probe has beyond that is the probe's own find.
   claim if succeeds and result.total is not :exact(_) {
-    is_tally_of_seen(
+    is_tally_of_listed(
       result.listed, root, children, is_solution, cost, options.exact_budget, options.depth_limit,
     )
   }
@@ -235,7 +235,7 @@ pub fn open<Node: Owned + Copy, Category: Key + Owned + Copy, E>(
   prober = Prober(root, frontier, top.levels.size, options, is_solution, cost, category)
 
   // The count goes on past the depth limit, in case the whole tree fits. This one didn't.
-  survey = Survey(top.levels.first_items(options.depth_limit + 1), prober.start.listed_tally)
+  survey = Survey(top.levels.first_items(options.depth_limit + 1), prober.start.unfinished_tally)
   OpenEstimate { options, state: :probed(prober, survey) }
 }
 

@@ -162,15 +162,15 @@ test "a limit above where the count stopped still cuts the estimate there" {
   expect "{found}".lines()[0].ends_with("with 1,000 of 1,000 probes cut off:")
 }
 
-// The nodes that a breadth-first search has seen by the time that it's over its budget.
-fn seen_within(model: Model, budget: Int) -> List<Int> {
-  var seen: List<Int> = [0], opened = 0
-  while opened < seen.size and seen.size <= budget {
-    seen.append(model.children(seen[opened]))
+// The nodes that a breadth-first search has listed by the time that it's over its budget.
+fn listed_within(model: Model, budget: Int) -> List<Int> {
+  var listed: List<Int> = [0], opened = 0
+  while opened < listed.size and listed.size <= budget {
+    listed.append(model.children(listed[opened]))
     opened += 1
   }
 
-  seen
+  listed
 }
 
 fn is_at_least(figures: Figures, least: Tally) -> Bool {
@@ -179,21 +179,22 @@ fn is_at_least(figures: Figures, least: Tally) -> Bool {
   })
 }
 
-test "no figure is below the nodes that the exact count saw" (sprouts: [Sprout], limit: Few) {
+test "no figure is below the nodes that the exact count listed" (sprouts: [Sprout], limit: Few) {
   model = Model(sprouts)
   depth_limit = limit - 1
   width = each(color_widths)
   for exact_budget in 1..=min(model.size(), 12) {
-    seen = seen_within(model, exact_budget).filter(node => model.depths[node] <= depth_limit)
-    covered = model.tally(seen)
+    listed = listed_within(model, exact_budget).filter(node => model.depths[node] <= depth_limit)
+    covered = model.tally(listed)
     found = model.estimate(Options { exact_budget, probes: 3, depth_limit, width }, exact_budget)
     expect is_at_least(found.total_reached(), covered)
-    expect found.listed == model.tally(if found.total is :exact(_) { model.nodes() } else { seen })
+    expect found.listed
+      == model.tally(if found.total is :exact(_) { model.nodes() } else { listed })
     for measure in Measure.all {
       expect found.probes.all(probe => probe.tally.get(measure).compare(covered.get(measure)) >= 0)
     }
 
-    for depth, row in seen.group_by(node => model.depths[node]) {
+    for depth, row in listed.group_by(node => model.depths[node]) {
       expect is_at_least(found.levels[depth].figures, model.tally(row))
     }
   }
@@ -207,7 +208,7 @@ test "if the count listed every node to the limit, each probe is true" (sprouts:
 
     // The count goes over its budget by a family at most, so only these are likely to be enough.
     for exact_budget in max(1, covered.size - 4)..=covered.size {
-      if seen_within(model, exact_budget).size < covered.size { continue }
+      if listed_within(model, exact_budget).size < covered.size { continue }
       found = model.estimate(Options { exact_budget, probes: 3, depth_limit, width }, exact_budget)
       expect found.probes.all(probe => probe.tally == model.tally(covered))
     }
@@ -230,9 +231,9 @@ test "a listed node is asked about once, unless it adds nothing" (sprouts: [Spro
       options: Options { exact_budget, probes: 3, depth_limit },
     )
 
-    seen = seen_within(model, exact_budget)
-    unfinished = model.depths[seen[seen.size - 1]]
-    for node in seen {
+    listed = listed_within(model, exact_budget)
+    unfinished = model.depths[listed[listed.size - 1]]
+    for node in listed {
       is_left_out = model.depths[node] == unfinished and unfinished > depth_limit
       expect asked[node] == if is_left_out { 0 } else { 1 }
     }

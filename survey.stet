@@ -22,21 +22,21 @@ pub type Survey {
 pub data LevelSum { sum: Tally, reached: Size }
 
 // `listed` is the counted depths and this much more.
-pub spec fn Survey.lists(self, unfinished: Tally) -> Bool {
+pub spec fn Survey.lists(self, unfinished_tally: Tally) -> Bool {
   every measure: Measure {
-    @listed.get(measure).value() == added(@counted, measure) + unfinished.get(measure).value()
+    @listed.get(measure).value() == added(@counted, measure) + unfinished_tally.get(measure).value()
   }
 }
 
-// `unfinished` is the tally of the nodes that the exact count listed at its last depth.
-pub fn Survey.new(counted: [Tally], unfinished: Tally) -> Survey {
+// `unfinished_tally` is for the nodes that the exact count listed at its last depth.
+pub fn Survey.new(counted: [Tally], unfinished_tally: Tally) -> Survey {
   require not counted.is_empty()
 
   claim identical(result.counted, counted) and result.probes.is_empty() and result.probed.is_empty()
-  claim not result.has_cut_off_trial and result.lists(unfinished)
+  claim not result.has_cut_off_trial and result.lists(unfinished_tally)
 
   counted_total = total_of(counted)
-  Survey { counted, counted_total, listed: counted_total.plus(unfinished) }
+  Survey { counted, counted_total, listed: counted_total.plus(unfinished_tally) }
 }
 
 pub fn Survey.add(edit self, descent: Descent) {

@@ -3,8 +3,8 @@ import big { Integer }
 import ./positive { Positive }
 import ./tally { Cost, Facts, Measure, Tally, added }
 import ./truth {
-  is_tally_of, is_tally_of_seen, are_true, covers, covers_prefix, covers_seen, deeper_has_more,
-  ends_at, fits, nodes_above, opening_more_sees_more, row_at, seen_after, sees_all, true_amount,
+  is_tally_of, is_tally_of_listed, are_true, covers, covers_prefix, covers_listed, deeper_has_more,
+  ends_at, fits, nodes_above, opening_more_lists_more, row_at, listed_after, lists_all, true_amount,
   true_levels_add_up,
 }
 
@@ -14,9 +14,9 @@ part proofs/top
 // the whole tree.
 pub data Top<Node: Owned> { levels: List<Tally>, frontier: Frontier<Node>? }
 
-// Where the counting stopped, which is usually partway through listing a depth. That depth consists
-// of the `listed` nodes and the children of the `unopened` ones.
-pub data Frontier<Node: Owned> { listed: List<Node>, unopened: List<Node> }
+// Where the counting stopped, which is usually partway through listing a depth. `unfinished` is
+// what it has listed of that depth, and the rest of it is the children of the `unopened` nodes.
+pub data Frontier<Node: Owned> { unfinished: List<Node>, unopened: List<Node> }
 
 // The counting stopped partway through listing this depth of the tree.
 pub spec fn Frontier.is_at(self, root: Node, children: fn(Node) -> List<Node>, depth: Int) -> Bool {
@@ -25,8 +25,8 @@ pub spec fn Frontier.is_at(self, root: Node, children: fn(Node) -> List<Node>, d
   depth >= 1
     and opened >= 0
     and identical(@unopened, last[opened..])
-    and identical(@listed, last[..opened].flat_map(children))
-    and @listed.size > 0
+    and identical(@unfinished, last[..opened].flat_map(children))
+    and @unfinished.size > 0
 }
 
 // The count was within its budget until it opened its last node.
@@ -41,7 +41,7 @@ pub spec fn Frontier.is_first_over(
 
   last = row_at(root, children, depth - 1)
   opened = last.size - @unopened.size
-  1 <= opened <= last.size and seen_after(root, children, depth - 1, opened - 1).size <= budget
+  1 <= opened <= last.size and listed_after(root, children, depth - 1, opened - 1).size <= budget
 }
 
 // The root is always counted, so the budget is at least 1.
@@ -70,14 +70,14 @@ pub fn count_top<Node: Owned + Copy, E>(
 
   claim if succeeds { row_at(root, children, result.levels.size - 1).size > 0 }
 
-  // It stops only at the bottom, or once it has seen more nodes than the budget.
+  // It stops only at the bottom, or once it has listed more nodes than the budget.
   claim if succeeds { (result.frontier is none) == fits(root, children, budget) }
   claim if succeeds {
     depth = result.levels.size
     if result.frontier is some(frontier) {
       frontier.is_at(root, children, depth)
         and frontier.is_first_over(root, children, depth, budget)
-        and nodes_above(root, children, depth).size + frontier.listed.size > budget
+        and nodes_above(root, children, depth).size + frontier.unfinished.size > budget
     } else {
       row_at(root, children, depth).size == 0
     }
@@ -93,22 +93,23 @@ pub fn count_top<Node: Owned + Copy, E>(
 
     levels.push(tally_each(level, facts))
 
-    var listed = List<Node>()
+    var next = List<Node>()
     for at in 0..level.size {
-      invariant identical(listed, level[..at].flat_map(children)) and listed.size <= room
+      invariant identical(next, level[..at].flat_map(children)) and next.size <= room
 
-      listed.append(children(level[at]))
+      next.append(children(level[at]))
 
       // Finishing the depth first could take the budget times the branching in time and memory.
-      if listed.size > room {
+      if next.size > room {
         proof flat_map_join(level[..at + 1], level[at + 1..], children)
         prove nodes_above(root, children, levels.size + 1).size > budget
-        return Top { levels, frontier: Frontier { listed, unopened: level.split_off(at + 1) } }
+        frontier = Frontier { unfinished: next, unopened: level.split_off(at + 1) }
+        return Top { levels, frontier }
       }
     }
 
-    room -= listed.size
-    level = listed
+    room -= next.size
+    level = next
   }
 
   prove every depth: Int { nodes_above(root, children, depth).size <= budget } by {

@@ -17,8 +17,8 @@ test "counted depths are right, and the frontier leads to the next" (sprouts: [S
   for depth, level in top.levels { expect level == model.tally(model.nodes_at(depth)) }
 
   frontier = top.frontier else return
-  next = frontier.listed + frontier.unopened.flat_map(node => model.children(node))
-  expect not frontier.listed.is_empty()
+  next = frontier.unfinished + frontier.unopened.flat_map(node => model.children(node))
+  expect not frontier.unfinished.is_empty()
   expect next.sorted() == model.nodes_at(top.levels.size)
 }
 

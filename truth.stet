@@ -28,9 +28,9 @@ pub spec fn fits<Node: Exact>(root: Node, children: fn(Node) -> List<Node>, budg
   every depth: Int { nodes_above(root, children, depth).size <= budget }
 }
 
-// The nodes that a breadth-first search has seen, once it has listed the children of the first
+// The nodes that a breadth-first search has listed, with the root, once it has opened the first
 // `opened` nodes at this depth.
-pub spec fn seen_after<Node: Exact>(
+pub spec fn listed_after<Node: Exact>(
   root: Node,
   children: fn(Node) -> List<Node>,
   depth: Int,
@@ -43,8 +43,8 @@ pub spec fn seen_after<Node: Exact>(
 }
 
 // The exact count opens one more node whenever it's still within its budget. This is at least as
-// much as there is in the nodes that it sees that way, down to the limit.
-pub spec fn covers_seen<Node: Exact>(
+// much as there is in the nodes that it lists that way, down to the limit.
+pub spec fn covers_listed<Node: Exact>(
   tally: Tally,
   root: Node,
   children: fn(Node) -> List<Node>,
@@ -55,15 +55,15 @@ pub spec fn covers_seen<Node: Exact>(
 ) -> Bool {
   covers(tally, [root], is_solution, cost) and every depth in 0..limit {
     every at in 0..row_at(root, children, depth).size {
-      if seen_after(root, children, depth, at).size <= budget {
-        covers(tally, seen_after(root, children, depth, at + 1), is_solution, cost)
+      if listed_after(root, children, depth, at).size <= budget {
+        covers(tally, listed_after(root, children, depth, at + 1), is_solution, cost)
       }
     }
   }
 }
 
-// This is just what there is in the nodes that the exact count sees, down to the limit.
-pub spec fn is_tally_of_seen<Node: Exact>(
+// This is just what there is in the nodes that the exact count lists, down to the limit.
+pub spec fn is_tally_of_listed<Node: Exact>(
   tally: Tally,
   root: Node,
   children: fn(Node) -> List<Node>,
@@ -80,15 +80,15 @@ pub spec fn is_tally_of_seen<Node: Exact>(
   // The count stops at the family that takes it over its budget.
   any depth in 0..limit {
     any at in 0..row_at(root, children, depth).size {
-      seen = seen_after(root, children, depth, at + 1)
-      seen_after(root, children, depth, at).size <= budget < seen.size
-        and is_tally_of(tally, seen, is_solution, cost)
+      listed = listed_after(root, children, depth, at + 1)
+      listed_after(root, children, depth, at).size <= budget < listed.size
+        and is_tally_of(tally, listed, is_solution, cost)
     }
   }
 }
 
-// The exact count sees every node down to the limit, since it opens each parent above there.
-pub spec fn sees_all<Node: Exact>(
+// The exact count lists every node down to the limit, since it opens each parent above there.
+pub spec fn lists_all<Node: Exact>(
   root: Node,
   children: fn(Node) -> List<Node>,
   budget: Int,
@@ -96,7 +96,7 @@ pub spec fn sees_all<Node: Exact>(
 ) -> Bool {
   every depth in 0..limit {
     every at, node in row_at(root, children, depth) {
-      children(node).size == 0 or seen_after(root, children, depth, at).size <= budget
+      children(node).size == 0 or listed_after(root, children, depth, at).size <= budget
     }
   }
 }

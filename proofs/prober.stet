@@ -41,7 +41,7 @@ pub proof fn Prober.reports_truly(
     )
   }
 
-  @start.frontier.is_just_seen(
+  @start.frontier.is_just_listed(
     @root, children, is_solution, cost, @start.depth, @options.exact_budget, @options.depth_limit,
     survey.listed,
   )

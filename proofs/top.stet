@@ -4,11 +4,11 @@ part of top
 pub proof fn Frontier.splits_row(self, root: Node, children: fn(Node) -> List<Node>, depth: Int) {
   require @is_at(root, children, depth)
 
-  claim identical(row_at(root, children, depth), @listed + @unopened.flat_map(children))
+  claim identical(row_at(root, children, depth), @unfinished + @unopened.flat_map(children))
 }
 
-// The nodes that the count saw down to the limit, if it stopped while listing the depth `stop`.
-pub spec fn Frontier.seen(
+// The nodes that the count listed down to the limit, if it stopped while listing the depth `stop`.
+pub spec fn Frontier.listed(
   self,
   root: Node,
   children: fn(Node) -> List<Node>,
@@ -16,7 +16,7 @@ pub spec fn Frontier.seen(
   limit: Int,
 ) -> List<Node> {
   if stop > limit { return nodes_above(root, children, limit + 1) }
-  nodes_above(root, children, stop) + @listed
+  nodes_above(root, children, stop) + @unfinished
 }
 
 // The count was over its budget before it came to any node that it didn't open.
@@ -30,11 +30,11 @@ proof fn Frontier.bounds_opened(
   at: Int,
 ) {
   require @is_at(root, children, stop), depth >= 0, 0 <= at < row_at(root, children, depth).size
-  require nodes_above(root, children, stop).size + @listed.size > budget
+  require nodes_above(root, children, stop).size + @unfinished.size > budget
 
   spec opened = row_at(root, children, stop - 1).size - @unopened.size
 
-  claim if seen_after(root, children, depth, at).size <= budget {
+  claim if listed_after(root, children, depth, at).size <= budget {
     depth + 1 < stop or (depth + 1 == stop and at < opened)
   }
 
@@ -42,12 +42,12 @@ proof fn Frontier.bounds_opened(
     @splits_row(root, children, stop)
     deeper_has_more(root, children, stop + 1, depth + 1)
   } else if depth + 1 == stop and at >= opened {
-    opening_more_sees_more(root, children, depth, opened, at)
+    opening_more_lists_more(root, children, depth, opened, at)
   }
 }
 
-// The counted depths and the listed nodes are all that the count saw.
-pub proof fn Frontier.bounds_seen(
+// The counted depths and the unfinished one have all that the count listed.
+pub proof fn Frontier.bounds_listed(
   self,
   root: Node,
   children: fn(Node) -> List<Node>,
@@ -59,33 +59,33 @@ pub proof fn Frontier.bounds_seen(
   tally: Tally,
 ) {
   require @is_at(root, children, stop), limit >= 0
-  require nodes_above(root, children, stop).size + @listed.size > budget
-  require covers(tally, @seen(root, children, stop, limit), is_solution, cost)
+  require nodes_above(root, children, stop).size + @unfinished.size > budget
+  require covers(tally, @listed(root, children, stop, limit), is_solution, cost)
 
-  claim covers_seen(tally, root, children, is_solution, cost, budget, limit)
+  claim covers_listed(tally, root, children, is_solution, cost, budget, limit)
 
-  seen = @seen(root, children, stop, limit)
+  listed = @listed(root, children, stop, limit)
   deeper_has_more(root, children, 1, min(stop, limit + 1))
-  covers_prefix(tally, [root], seen, is_solution, cost)
+  covers_prefix(tally, [root], listed, is_solution, cost)
   prove every depth in 0..limit {
     every at in 0..row_at(root, children, depth).size {
-      if seen_after(root, children, depth, at).size <= budget {
-        covers(tally, seen_after(root, children, depth, at + 1), is_solution, cost)
+      if listed_after(root, children, depth, at).size <= budget {
+        covers(tally, listed_after(root, children, depth, at + 1), is_solution, cost)
       }
     }
   } by {
     @bounds_opened(root, children, stop, budget, depth, at)
     if depth + 1 < stop {
-      opening_more_sees_more(root, children, depth, at, at + 1)
+      opening_more_lists_more(root, children, depth, at, at + 1)
       deeper_has_more(root, children, depth + 2, min(stop, limit + 1))
     }
 
-    covers_prefix(tally, seen_after(root, children, depth, at + 1), seen, is_solution, cost)
+    covers_prefix(tally, listed_after(root, children, depth, at + 1), listed, is_solution, cost)
   }
 }
 
-// And it saw no others.
-pub proof fn Frontier.is_just_seen(
+// And it listed no others.
+pub proof fn Frontier.is_just_listed(
   self,
   root: Node,
   children: fn(Node) -> List<Node>,
@@ -98,10 +98,10 @@ pub proof fn Frontier.is_just_seen(
 ) {
   require @is_at(root, children, stop), @is_first_over(root, children, stop, budget), limit >= 0
   require nodes_above(root, children, stop).size <= budget
-  require nodes_above(root, children, stop).size + @listed.size > budget
-  require is_tally_of(tally, @seen(root, children, stop, limit), is_solution, cost)
+  require nodes_above(root, children, stop).size + @unfinished.size > budget
+  require is_tally_of(tally, @listed(root, children, stop, limit), is_solution, cost)
 
-  claim is_tally_of_seen(tally, root, children, is_solution, cost, budget, limit)
+  claim is_tally_of_listed(tally, root, children, is_solution, cost, budget, limit)
 
   if stop > limit {
     deeper_has_more(root, children, limit + 1, stop)
@@ -110,13 +110,13 @@ pub proof fn Frontier.is_just_seen(
     deeper_has_more(root, children, stop + 1, limit + 1)
     at = row_at(root, children, stop - 1).size - @unopened.size - 1
     prove identical(
-      seen_after(root, children, stop - 1, at + 1),
-      @seen(root, children, stop, limit),
+      listed_after(root, children, stop - 1, at + 1),
+      @listed(root, children, stop, limit),
     )
   }
 }
 
-// If the count saw every node down to the limit, there's nothing left for a probe to estimate.
+// If the count listed every node down to the limit, there's nothing left for a probe to estimate.
 pub proof fn Frontier.leaves_nothing(
   self,
   root: Node,
@@ -125,12 +125,12 @@ pub proof fn Frontier.leaves_nothing(
   budget: Int,
   limit: Int,
 ) {
-  require @is_at(root, children, stop), stop <= limit, sees_all(root, children, budget, limit)
-  require nodes_above(root, children, stop).size + @listed.size > budget
+  require @is_at(root, children, stop), stop <= limit, lists_all(root, children, budget, limit)
+  require nodes_above(root, children, stop).size + @unfinished.size > budget
 
   claim @unopened.flat_map(children).size == 0
   claim stop == limit or row_at(root, children, stop + 1).size == 0
-  claim identical(@seen(root, children, stop, limit), nodes_above(root, children, limit + 1))
+  claim identical(@listed(root, children, stop, limit), nodes_above(root, children, limit + 1))
 
   // The count opened every parent above the limit, so the nodes that it didn't open are leaves.
   prove every at in 0..@unopened.size { children(@unopened[at]).size == 0 }
@@ -139,7 +139,7 @@ pub proof fn Frontier.leaves_nothing(
   if stop < limit {
     row = row_at(root, children, stop)
 
-    // The count opened none of the listed nodes, so they have to be leaves too.
+    // The count opened no node of the unfinished depth, so those have to be leaves too.
     prove every at in 0..row.size { children(row[at]).size == 0 } by {
       // It was over its budget before it came to this one.
       @bounds_opened(root, children, stop, budget, stop, at)

@@ -64,7 +64,7 @@ pub proof fn deeper_has_more<Node: Exact>(
   claim is_prefix(nodes_above(root, children, a), nodes_above(root, children, b))
 }
 
-pub proof fn opening_more_sees_more<Node: Exact>(
+pub proof fn opening_more_lists_more<Node: Exact>(
   root: Node,
   children: fn(Node) -> List<Node>,
   depth: Int,
@@ -73,8 +73,8 @@ pub proof fn opening_more_sees_more<Node: Exact>(
 ) {
   require depth >= 0, 0 <= a <= b <= row_at(root, children, depth).size
 
-  claim is_prefix(seen_after(root, children, depth, a), seen_after(root, children, depth, b))
-  claim is_prefix(seen_after(root, children, depth, b), nodes_above(root, children, depth + 2))
+  claim is_prefix(listed_after(root, children, depth, a), listed_after(root, children, depth, b))
+  claim is_prefix(listed_after(root, children, depth, b), nodes_above(root, children, depth + 2))
 
   row = row_at(root, children, depth)
   flat_map_join(row[..a], row[a..b], children)

@@ -154,14 +154,14 @@ test "the category that stands for the most nodes goes on, wherever it comes" {
 // Sends one probe with a category for each node. Returns its report, and how many nodes it listed
 // the children of at each depth.
 fn watch_listings(model: Model, options: Options, edit rng: random.Rng) -> (Report, List<Int>) {
-  var listings = List.filled(model.height() + 1, 0), listed = Set<Int>()
+  var listings = List.filled(model.height() + 1, 0), parents = Set<Int>()
   var opened =
     sizeup.open(0, node => model.children(node), category: own_category, options: options)
   opened.add_probes(
     1,
     node => {
-      expect not listed.has(node)
-      listed.add(node)
+      expect not parents.has(node)
+      parents.add(node)
       listings[model.depths[node]] += 1
       model.children(node)
     },
