@@ -3,7 +3,7 @@ import big { Integer }
 import ./dice { Dice }
 import ./generation { Generation, are_groups_of, by_category }
 import ./positive { Positive }
-import ./tally { Facts, Measure, Tally, added }
+import ./tally { Cost, Measure, Tally, added }
 import ./top { Frontier }
 import ./truth {
   branches_uniformly, ends_at, has_leaf, is_among, is_same_for_all, is_uniform, nodes_above, row_at,
@@ -27,9 +27,14 @@ pub spec fn Start.is_in(self, root: Node, children: fn(Node) -> List<Node>) -> B
     and are_groups_of(@unopened, @frontier.unopened)
 }
 
-pub spec fn Start.has_true_tally(self, facts: fn(Node) -> Facts) -> Bool {
+pub spec fn Start.has_true_tally(
+  self,
+  is_solution: fn(Node) -> Bool,
+  cost: fn(Node) -> Cost,
+) -> Bool {
   every measure: Measure {
-    @unfinished_tally.get(measure).value() == true_amount(@frontier.unfinished, measure, facts)
+    @unfinished_tally.get(measure).value()
+      == true_amount(@frontier.unfinished, measure, is_solution, cost)
   }
 }
 
@@ -62,7 +67,8 @@ pub fn Start.descend<Node: Owned + Copy, Category: Key + Owned + Copy, E>(
   depth_limit: Size,
   width: Positive?,
   children: fn(Node) -> List<Node> fails E,
-  facts: fn(Node) -> Facts,
+  is_solution: fn(Node) -> Bool,
+  cost: fn(Node) -> Cost,
   category: fn(Node) -> Category,
   edit dice: any Dice,
 ) -> Descent fails E {
@@ -115,13 +121,18 @@ pub fn Start.descend<Node: Owned + Copy, Category: Key + Owned + Copy, E>(
   claim if succeeds
       and @is_in(root, children)
       and @depth <= depth_limit
-      and @has_true_tally(facts)
+      and @has_true_tally(is_solution, cost)
       and branches_uniformly(root, children, depth_limit) {
     every measure: Measure {
-      if is_uniform(root, children, depth_limit, node => share_of(facts(node), measure)) {
-        true_amount(nodes_above(root, children, @depth), measure, facts)
+      if is_uniform(
+        root,
+        children,
+        depth_limit,
+        node => share_of(node, measure, is_solution, cost),
+      ) {
+        true_amount(nodes_above(root, children, @depth), measure, is_solution, cost)
             + added(result.levels, measure)
-          == true_amount(nodes_above(root, children, depth_limit + 1), measure, facts)
+          == true_amount(nodes_above(root, children, depth_limit + 1), measure, is_solution, cost)
       }
     }
   }
@@ -130,7 +141,7 @@ pub fn Start.descend<Node: Owned + Copy, Category: Key + Owned + Copy, E>(
   if @depth > depth_limit { return Descent { levels: [], is_cut_off: true } }
 
   unlisted = @sample_unlisted(root, width, children, category, edit dice)
-  first_level = @first_tally(root, children, unlisted, facts)
+  first_level = @first_tally(root, children, unlisted, is_solution, cost)
   var generation = @first_generation(root, children, unlisted, edit dice)
   var levels = List<Tally>()
   while not generation.members.is_empty() and @depth + levels.size <= depth_limit {
@@ -162,35 +173,51 @@ pub fn Start.descend<Node: Owned + Copy, Category: Key + Owned + Copy, E>(
     }
 
     invariant if @is_in(root, children)
-        and @has_true_tally(facts)
+        and @has_true_tally(is_solution, cost)
         and branches_uniformly(root, children, depth_limit) {
       every measure: Measure {
-        if is_uniform(root, children, depth_limit, node => share_of(facts(node), measure)) {
-          true_amount(nodes_above(root, children, @depth), measure, facts) + added(levels, measure)
-            == true_amount(nodes_above(root, children, @depth + levels.size), measure, facts)
+        if is_uniform(
+          root,
+          children,
+          depth_limit,
+          node => share_of(node, measure, is_solution, cost),
+        ) {
+          true_amount(nodes_above(root, children, @depth), measure, is_solution, cost)
+              + added(levels, measure)
+            == true_amount(
+              nodes_above(root, children, @depth + levels.size),
+              measure,
+              is_solution,
+              cost,
+            )
         }
       }
     }
 
-    level = if levels.is_empty() { first_level } else { generation.tally(facts) }
+    level = if levels.is_empty() { first_level } else { generation.tally(is_solution, cost) }
     proof if @is_in(root, children) {
       generation.needs_nodes(row_at(root, children, @depth + levels.size))
     }
 
     proof if @is_in(root, children) and branches_uniformly(root, children, depth_limit) {
       row = row_at(root, children, @depth + levels.size)
-      row_adds_on(root, children, @depth + levels.size, facts)
+      row_adds_on(root, children, @depth + levels.size, is_solution, cost)
       prove every measure: Measure {
-        if @has_true_tally(facts)
-            and is_uniform(root, children, depth_limit, node => share_of(facts(node), measure)) {
-          level.get(measure).value() == true_amount(row, measure, facts)
+        if @has_true_tally(is_solution, cost)
+            and is_uniform(
+              root,
+              children,
+              depth_limit,
+              node => share_of(node, measure, is_solution, cost),
+            ) {
+          level.get(measure).value() == true_amount(row, measure, is_solution, cost)
         }
       } by {
         if levels.is_empty() {
           prove is_same_for_all(row_at(root, children, @depth - 1), node => children(node).size)
-          prove is_same_for_all(row, node => share_of(facts(node), measure))
+          prove is_same_for_all(row, node => share_of(node, measure, is_solution, cost))
         } else {
-          generation.has_true_amount(row, measure, facts)
+          generation.has_true_amount(row, measure, is_solution, cost)
         }
       }
     }
@@ -282,7 +309,8 @@ fn Start.first_tally<Node: Owned + Copy, Category: Key + Owned + Copy, E>(
   root: ProofOnly<Node>,
   children: fn(Node) -> List<Node> fails E,
   unlisted: Generation<Node, Category>,
-  facts: fn(Node) -> Facts,
+  is_solution: fn(Node) -> Bool,
+  cost: fn(Node) -> Cost,
 ) -> Tally {
   claim every measure: Measure {
     result.get(measure).value() >= @unfinished_tally.get(measure).value()
@@ -298,21 +326,22 @@ fn Start.first_tally<Node: Owned + Copy, Category: Key + Owned + Copy, E>(
   // Where the nodes are alike, the listed ones and the sample make up the whole depth.
   claim every measure: Measure {
     if @is_in(root, children)
-        and @has_true_tally(facts)
+        and @has_true_tally(is_solution, cost)
         and @is_sampled_by(unlisted, root, children)
         and is_same_for_all(row_at(root, children, @depth - 1), node => children(node).size)
         and is_same_for_all(
           row_at(root, children, @depth),
-          node => share_of(facts(node), measure),
+          node => share_of(node, measure, is_solution, cost),
         ) {
-      result.get(measure).value() == true_amount(row_at(root, children, @depth), measure, facts)
+      result.get(measure).value()
+        == true_amount(row_at(root, children, @depth), measure, is_solution, cost)
     }
   } by {
     @frontier.splits_row(root, children, @depth)
-    unlisted.has_true_amount(@frontier.unopened.flat_map(children), measure, facts)
+    unlisted.has_true_amount(@frontier.unopened.flat_map(children), measure, is_solution, cost)
   }
 
-  @unfinished_tally.plus(unlisted.tally(facts))
+  @unfinished_tally.plus(unlisted.tally(is_solution, cost))
 }
 
 // The listed nodes join every probe, so that it can go on below them too.

@@ -6,7 +6,13 @@ import ./sizeup { Figures, Options }
 import ./top { count_top }
 
 fn start_of(model: Model, budget: Int) -> Start<Int, Color>? {
-  top = count_top(0, budget, node => model.children(node), node => model.facts(node))
+  top = count_top(
+    0,
+    budget,
+    node => model.children(node),
+    node => model.is_solution(node),
+    node => model.cost(node),
+  )
   frontier = try top.frontier
   Start(
     frontier,
@@ -28,7 +34,8 @@ fn probe(
     limit,
     width,
     node => model.children(node),
-    node => model.facts(node),
+    node => model.is_solution(node),
+    node => model.cost(node),
     node => model.sprouts[node].color,
     edit dice,
   )
@@ -81,8 +88,9 @@ test "any set of equally heavy categories is as likely as another to go on toget
         if node > 0 { opened.push(node) }
         if node == 0 { leaves } else { [] }
       },
-      _ => Facts { is_solution: false, cost: 1 },
-      node => node,
+      is_solution: _ => false,
+      cost: _ => 1,
+      category: node => node,
       edit dice,
     )
 
@@ -191,7 +199,8 @@ test "a probe weighs each category of a family once at most" (sprouts: [Sprout],
       allowed += colors_among(model, family)
       family
     },
-    node => model.facts(node),
+    node => model.is_solution(node),
+    node => model.cost(node),
     node => model.sprouts[node].color,
     edit dice,
   )

@@ -3,7 +3,7 @@
 import big { Integer }
 import ./dice { Dice, shuffle }
 import ./positive { Positive }
-import ./tally { Facts, Measure, Tally }
+import ./tally { Cost, Measure, Tally }
 import ./thinning { thin }
 import ./truth {
   families_add_up, has_leaf, is_among, is_same_for_all, row_at, share_of, true_amount,
@@ -191,23 +191,23 @@ pub fn Generation.next<Node: Owned + Copy, Category: Key + Owned + Copy, E>(
   next
 }
 
-pub fn Generation.tally(self, facts: fn(Node) -> Facts) -> Tally {
+pub fn Generation.tally(self, is_solution: fn(Node) -> Bool, cost: fn(Node) -> Cost) -> Tally {
   claim result.nodes.value() == @weight()
   claim every measure: Measure { result.get(measure).value() >= 0 }
   claim every measure: Measure {
-    result.get(measure).value() == @weighted_sum(node => share_of(facts(node), measure))
+    result.get(measure).value() == @weighted_sum(node => share_of(node, measure, is_solution, cost))
   }
 
   var tally = Tally.zero()
   for _, member in @members {
-    // The prover can find this by itself, but not for every caller's `facts`.
+    // The prover can find this by itself, but not for every caller's functions.
     invariant every measure: Measure {
-      tally.get(measure).value() + _rest.entry_list()
-          .sum(entry => entry.value.weight.value() * share_of(facts(entry.value.node), measure))
-        == @weighted_sum(node => share_of(facts(node), measure))
+      tally.get(measure).value() + _rest.entry_list().sum(
+        entry => entry.value.weight.value() * share_of(entry.value.node, measure, is_solution, cost)
+      ) == @weighted_sum(node => share_of(node, measure, is_solution, cost))
     }
 
-    tally.count(facts(member.node), member.weight)
+    tally.count(is_solution(member.node), cost(member.node), member.weight)
   }
 
   tally

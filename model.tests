@@ -2,7 +2,7 @@
 import big { Integer }
 import random
 import ./sizeup { OpenEstimate, Options, Outcome, Positive, ProbeCount, Report, Target }
-import ./tally { Facts, Tally }
+import ./tally { Cost, Tally }
 
 pub type Few = Int where 1 <= it <= 12
 pub type Color = red | green | blue
@@ -35,9 +35,8 @@ pub fn Model.children(self, node: Int) -> List<Int> { @nodes().filter(n => @pare
 pub fn Model.nodes_at(self, depth: Int) -> List<Int> { @nodes().filter(n => @depths[n] == depth) }
 pub fn Model.height(self) -> Int { @depths.max() else panic("there's always a root") }
 
-pub fn Model.facts(self, node: Int) -> Facts {
-  Facts { is_solution: @sprouts[node].is_solution, cost: @sprouts[node].cost }
-}
+pub fn Model.is_solution(self, node: Int) -> Bool { @sprouts[node].is_solution }
+pub fn Model.cost(self, node: Int) -> Cost { @sprouts[node].cost }
 
 pub fn Model.tally(self, nodes: [Int]) -> Tally {
   solutions = nodes.count(node => @sprouts[node].is_solution)
@@ -55,8 +54,8 @@ pub fn Model.estimate_with(self, options: Options, edit rng: random.Rng) -> Repo
     0,
     node => @children(node),
     edit rng,
-    is_solution: node => @sprouts[node].is_solution,
-    cost: node => @sprouts[node].cost,
+    is_solution: node => @is_solution(node),
+    cost: node => @cost(node),
     category: node => @sprouts[node].color,
     options,
   )
@@ -66,8 +65,8 @@ pub fn Model.open(self, options: Options) -> OpenEstimate<Int, Color> {
   sizeup.open(
     0,
     node => @children(node),
-    is_solution: node => @sprouts[node].is_solution,
-    cost: node => @sprouts[node].cost,
+    is_solution: node => @is_solution(node),
+    cost: node => @cost(node),
     category: node => @sprouts[node].color,
     options,
   )
@@ -83,8 +82,8 @@ pub fn Model.add_probes(
     count,
     node => @children(node),
     edit rng,
-    is_solution: node => @sprouts[node].is_solution,
-    cost: node => @sprouts[node].cost,
+    is_solution: node => @is_solution(node),
+    cost: node => @cost(node),
     category: node => @sprouts[node].color,
   )
 }
@@ -99,8 +98,8 @@ pub fn Model.reach(
     target,
     node => @children(node),
     edit rng,
-    is_solution: node => @sprouts[node].is_solution,
-    cost: node => @sprouts[node].cost,
+    is_solution: node => @is_solution(node),
+    cost: node => @cost(node),
     category: node => @sprouts[node].color,
   )
 }

@@ -5,7 +5,7 @@ import ./generation { Generation }
 import ./options { Options }
 import ./report { Report }
 import ./survey { Survey }
-import ./tally { Cost, Facts, Measure, Tally, added }
+import ./tally { Cost, Measure, Tally, added }
 import ./target { Target }
 import ./top { Frontier, tally_each }
 import ./truth {
@@ -39,14 +39,11 @@ pub spec fn Prober.is_true_with(
     and (if @start.depth > @options.depth_limit {
       every measure: Measure { @start.unfinished_tally.get(measure).value() == 0 }
     } else {
-      @start.has_true_tally(node => Facts { is_solution: is_solution(node), cost: cost(node) })
+      @start.has_true_tally(is_solution, cost)
     })
     and survey.lists(@start.unfinished_tally)
     and survey.counted.size == min(@start.depth, @options.depth_limit + 1)
-    and are_true(survey.counted, @root, children, node => Facts {
-      is_solution: is_solution(node),
-      cost: cost(node),
-    })
+    and are_true(survey.counted, @root, children, is_solution, cost)
     and survey.counted.size + survey.probed.size <= @options.depth_limit + 1
     and (not survey.has_cut_off_trial or row_at(@root, children, @options.depth_limit + 1).size > 0)
     and every probe in survey.probes {
@@ -68,10 +65,7 @@ pub fn Prober.new(
 ) -> Prober<Node, Category> {
   // Nodes below the limit add nothing, so the caller isn't asked about them.
   unfinished_tally = if depth <= options.depth_limit {
-    tally_each(frontier.unfinished, node => Facts {
-      is_solution: is_solution(node),
-      cost: cost(node),
-    })
+    tally_each(frontier.unfinished, is_solution, cost)
   } else {
     Tally.zero()
   }
@@ -108,7 +102,8 @@ pub fn Prober.send<Node: Owned + Copy, Category: Key + Owned + Copy, E>(
     @options.depth_limit,
     @options.width,
     children,
-    node => Facts { is_solution: is_solution(node), cost: cost(node) },
+    is_solution,
+    cost,
     category,
     edit rng,
   )
@@ -117,19 +112,14 @@ pub fn Prober.send<Node: Owned + Copy, Category: Key + Owned + Copy, E>(
   proof if @is_true_with(old survey, children, is_solution, cost) {
     latest = survey.probes[survey.probes.size - 1]
     prove every measure: Measure {
-      added(survey.counted, measure)
-        == true_amount(nodes_above(@root, children, survey.counted.size), measure, node => Facts {
-          is_solution: is_solution(node),
-          cost: cost(node),
-        })
-    } by {
-      true_levels_add_up(
-        survey.counted,
-        @root,
-        children,
-        node => Facts { is_solution: is_solution(node), cost: cost(node) },
+      added(survey.counted, measure) == true_amount(
+        nodes_above(@root, children, survey.counted.size),
         measure,
+        is_solution,
+        cost,
       )
+    } by {
+      true_levels_add_up(survey.counted, @root, children, is_solution, cost, measure)
     }
 
     prove latest.ends_truly(@root, children, @options.depth_limit)

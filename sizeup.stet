@@ -16,7 +16,7 @@ import ./positive
 import ./prober { Prober }
 import ./report
 import ./survey { Survey, exact_report }
-import ./tally { Facts, added }
+import ./tally { added }
 import ./target
 import ./top { count_top }
 import ./truth {
@@ -202,10 +202,7 @@ pub spec fn OpenEstimate.is_of(
 ) -> Bool {
   match @state {
     :exact(counted) => fits(root, children, @options.exact_budget)
-      and are_true(counted, root, children, node => Facts {
-        is_solution: is_solution(node),
-        cost: cost(node),
-      })
+      and are_true(counted, root, children, is_solution, cost)
       and row_at(root, children, counted.size - 1).size > 0
       and row_at(root, children, counted.size).size == 0
     :probed(prober, survey) =>
@@ -227,9 +224,7 @@ pub fn open<Node: Owned + Copy, Category: Key + Owned + Copy, E>(
     result.options == options and result.probes().is_empty() and not result.has_cut_off_trial()
   }
 
-  var top = count_top(root, options.exact_budget, children, node => {
-    Facts { is_solution: is_solution(node), cost: cost(node) }
-  })
+  var top = count_top(root, options.exact_budget, children, is_solution, cost)
 
   frontier = top.frontier.take() else return OpenEstimate { options, state: :exact(top.levels) }
   prober = Prober(root, frontier, top.levels.size, options, is_solution, cost, category)

@@ -94,8 +94,8 @@ test "with a category for each node, every figure is true" (sprouts: [Sprout], l
       0,
       node => model.children(node),
       edit rng,
-      is_solution: node => model.sprouts[node].is_solution,
-      cost: node => model.sprouts[node].cost,
+      is_solution: node => model.is_solution(node),
+      cost: node => model.cost(node),
       category: node => node,
       options: Options { exact_budget, probes: 2, depth_limit },
     )

@@ -5,9 +5,6 @@ import big { Integer }
 // What it costs to visit one node, in any unit that the caller likes.
 pub type Cost = Int where it >= 0
 
-// What the caller says about one node.
-pub data Facts { is_solution: Bool, cost: Cost }
-
 pub data Tally { nodes: Integer, solutions: Integer, cost: Integer }
 
 pub type Measure = nodes | solutions | cost
@@ -26,10 +23,10 @@ pub fn Tally.get(self, measure: Measure) -> Integer {
 }
 
 // Counts one node as `weight` nodes like it.
-internal fn Tally.count(edit self, facts: Facts, weight: Integer) {
+internal fn Tally.count(edit self, is_solution: Bool, cost: Cost, weight: Integer) {
   @nodes = @nodes.add(weight)
-  if facts.is_solution { @solutions = @solutions.add(weight) }
-  @cost = @cost.add(weight.mul_int(facts.cost))
+  if is_solution { @solutions = @solutions.add(weight) }
+  @cost = @cost.add(weight.mul_int(cost))
 }
 
 internal fn Tally.plus(self, other: Tally) -> Tally {

@@ -1,7 +1,7 @@
 // Counts the top of a tree exactly, one depth at a time, until the tree or the budget runs out.
 import big { Integer }
 import ./positive { Positive }
-import ./tally { Cost, Facts, Measure, Tally, added }
+import ./tally { Cost, Measure, Tally, added }
 import ./truth {
   is_tally_of, is_tally_of_listed, are_true, covers, covers_prefix, covers_listed, deeper_has_more,
   ends_at, fits, nodes_above, opening_more_lists_more, row_at, listed_after, lists_all, true_amount,
@@ -49,23 +49,24 @@ pub fn count_top<Node: Owned + Copy, E>(
   root: Node,
   budget: Positive,
   children: fn(Node) -> List<Node> fails E,
-  facts: fn(Node) -> Facts,
+  is_solution: fn(Node) -> Bool,
+  cost: fn(Node) -> Cost,
 ) -> Top<Node> fails E {
   // The levels are the tree's first depths, they fit the budget, and each is tallied correctly.
   claim if succeeds {
     result.levels.size >= 1 and nodes_above(root, children, result.levels.size).size <= budget
   }
 
-  claim if succeeds { are_true(result.levels, root, children, facts) }
+  claim if succeeds { are_true(result.levels, root, children, is_solution, cost) }
   claim if succeeds {
     every depth in 0..=result.levels.size {
       every measure: Measure {
         added(result.levels[..depth], measure)
-          == true_amount(nodes_above(root, children, depth), measure, facts)
+          == true_amount(nodes_above(root, children, depth), measure, is_solution, cost)
       }
     }
   } by {
-    true_levels_add_up(result.levels[..depth], root, children, facts, measure)
+    true_levels_add_up(result.levels[..depth], root, children, is_solution, cost, measure)
   }
 
   claim if succeeds { row_at(root, children, result.levels.size - 1).size > 0 }
@@ -89,9 +90,9 @@ pub fn count_top<Node: Owned + Copy, E>(
     invariant row_at(root, children, levels.size - 1).size > 0
     invariant room >= 0
       and nodes_above(root, children, levels.size).size + level.size + room == budget
-    invariant are_true(levels, root, children, facts)
+    invariant are_true(levels, root, children, is_solution, cost)
 
-    levels.push(tally_each(level, facts))
+    levels.push(tally_each(level, is_solution, cost))
 
     var next = List<Node>()
     for at in 0..level.size {
@@ -119,13 +120,17 @@ pub fn count_top<Node: Owned + Copy, E>(
   Top { levels, frontier: none }
 }
 
-pub fn tally_each<Node>(nodes: [Node], facts: fn(Node) -> Facts) -> Tally {
+pub fn tally_each<Node>(
+  nodes: [Node],
+  is_solution: fn(Node) -> Bool,
+  cost: fn(Node) -> Cost,
+) -> Tally {
   claim result.nodes.value() == nodes.size
-  claim result.solutions.value() == nodes.count(node => facts(node).is_solution)
-  claim result.cost.value() == nodes.sum(node => facts(node).cost)
+  claim result.solutions.value() == nodes.count(is_solution)
+  claim result.cost.value() == nodes.sum(cost)
 
   one = Integer.from_int(1)
   var tally = Tally.zero()
-  for node in nodes { tally.count(facts(node), one) }
+  for node in nodes { tally.count(is_solution(node), cost(node), one) }
   tally
 }

@@ -1,7 +1,13 @@
 import ./model { Model, Sprout, tally_of }
 
 fn top_of(model: Model, budget: Positive) -> Top<Int> {
-  count_top(0, budget, node => model.children(node), node => model.facts(node))
+  count_top(
+    0,
+    budget,
+    node => model.children(node),
+    node => model.is_solution(node),
+    node => model.cost(node),
+  )
 }
 
 test "a tree is finished by a budget of its own size, and not by one less" (sprouts: [Sprout]) {
@@ -24,15 +30,10 @@ test "counted depths are right, and the frontier leads to the next" (sprouts: [S
 
 test "a wide tree is opened no further than it takes to pass the budget" {
   var opened = 0
-  top = count_top(
-    0,
-    2000,
-    depth => {
-      opened += 1
-      List.filled(1000, depth + 1)
-    },
-    _ => Facts { is_solution: false, cost: 2 },
-  )
+  top = count_top(0, 2000, depth => {
+    opened += 1
+    List.filled(1000, depth + 1)
+  }, is_solution: _ => false, cost: _ => 2)
 
   expect opened == 2
   expect top.levels == [tally_of(1, 0, 2), tally_of(1000, 0, 2000)]

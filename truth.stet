@@ -1,6 +1,6 @@
 // What's true of the caller's tree, for the claims to compare a report with. None of it ever runs,
 // and it shares nothing with the code that it judges.
-import ./tally { Cost, Facts, Measure, Tally, added }
+import ./tally { Cost, Measure, Tally, added }
 
 part proofs/truth
 
@@ -135,21 +135,27 @@ pub spec fn is_among<Node: Exact>(node: Node, nodes: [Node]) -> Bool {
 pub spec fn true_amount<Node: Exact>(
   nodes: [Node],
   measure: Measure,
-  facts: fn(Node) -> Facts,
+  is_solution: fn(Node) -> Bool,
+  cost: fn(Node) -> Cost,
 ) -> Int {
   match measure {
     :nodes => nodes.size
-    :solutions => nodes.count(node => facts(node).is_solution)
-    :cost => nodes.sum(node => facts(node).cost)
+    :solutions => nodes.count(is_solution)
+    :cost => nodes.sum(cost)
   }
 }
 
 // What one node adds to a measure.
-pub spec fn share_of(facts: Facts, measure: Measure) -> Int {
+pub spec fn share_of<Node: Exact>(
+  node: Node,
+  measure: Measure,
+  is_solution: fn(Node) -> Bool,
+  cost: fn(Node) -> Cost,
+) -> Int {
   match measure {
     :nodes => 1
-    :solutions => if facts.is_solution { 1 } else { 0 }
-    :cost => facts.cost
+    :solutions => if is_solution(node) { 1 } else { 0 }
+    :cost => cost(node)
   }
 }
 
@@ -181,11 +187,13 @@ pub spec fn are_true<Node: Exact>(
   levels: [Tally],
   root: Node,
   children: fn(Node) -> List<Node>,
-  facts: fn(Node) -> Facts,
+  is_solution: fn(Node) -> Bool,
+  cost: fn(Node) -> Cost,
 ) -> Bool {
   every depth, level in levels {
     every measure: Measure {
-      level.get(measure).value() == true_amount(row_at(root, children, depth), measure, facts)
+      level.get(measure).value()
+        == true_amount(row_at(root, children, depth), measure, is_solution, cost)
     }
   }
 }

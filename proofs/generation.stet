@@ -51,14 +51,16 @@ pub proof fn Generation.has_true_amount(
   self,
   row: [Node],
   measure: Measure,
-  facts: fn(Node) -> Facts,
+  is_solution: fn(Node) -> Bool,
+  cost: fn(Node) -> Cost,
 ) {
   require @is_drawn_from(row), @weight() == row.size
-  require is_same_for_all(row, node => share_of(facts(node), measure))
+  require is_same_for_all(row, node => share_of(node, measure, is_solution, cost))
 
-  claim @weighted_sum(node => share_of(facts(node), measure)) == true_amount(row, measure, facts)
+  claim @weighted_sum(node => share_of(node, measure, is_solution, cost))
+    == true_amount(row, measure, is_solution, cost)
 
-  @stands_in_for(row, node => share_of(facts(node), measure))
+  @stands_in_for(row, node => share_of(node, measure, is_solution, cost))
 }
 
 pub proof fn Generation.stays_in_tree(

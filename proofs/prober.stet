@@ -27,18 +27,9 @@ pub proof fn Prober.reports_truly(
 
   prove every measure: Measure {
     added(survey.counted, measure)
-      == true_amount(nodes_above(@root, children, survey.counted.size), measure, node => Facts {
-        is_solution: is_solution(node),
-        cost: cost(node),
-      })
+      == true_amount(nodes_above(@root, children, survey.counted.size), measure, is_solution, cost)
   } by {
-    true_levels_add_up(
-      survey.counted,
-      @root,
-      children,
-      node => Facts { is_solution: is_solution(node), cost: cost(node) },
-      measure,
-    )
+    true_levels_add_up(survey.counted, @root, children, is_solution, cost, measure)
   }
 
   @start.frontier.is_just_listed(

@@ -21,18 +21,9 @@ pub proof fn OpenEstimate.reports_truly(
     :exact(counted) => {
       prove every measure: Measure {
         added(counted, measure)
-          == true_amount(nodes_above(root, children, counted.size), measure, node => Facts {
-            is_solution: is_solution(node),
-            cost: cost(node),
-          })
+          == true_amount(nodes_above(root, children, counted.size), measure, is_solution, cost)
       } by {
-        true_levels_add_up(
-          counted,
-          root,
-          children,
-          node => Facts { is_solution: is_solution(node), cost: cost(node) },
-          measure,
-        )
+        true_levels_add_up(counted, root, children, is_solution, cost, measure)
       }
 
       prove every depth: Int {

@@ -5,16 +5,17 @@ pub proof fn true_levels_add_up<Node: Exact>(
   levels: [Tally],
   root: Node,
   children: fn(Node) -> List<Node>,
-  facts: fn(Node) -> Facts,
+  is_solution: fn(Node) -> Bool,
+  cost: fn(Node) -> Cost,
   measure: Measure,
 ) {
-  require are_true(levels, root, children, facts)
+  require are_true(levels, root, children, is_solution, cost)
 
   claim added(levels, measure)
-    == true_amount(nodes_above(root, children, levels.size), measure, facts)
+    == true_amount(nodes_above(root, children, levels.size), measure, is_solution, cost)
 
   if levels.size > 0 {
-    true_levels_add_up(levels[..levels.size - 1], root, children, facts, measure)
+    true_levels_add_up(levels[..levels.size - 1], root, children, is_solution, cost, measure)
   }
 }
 
@@ -22,14 +23,15 @@ pub proof fn row_adds_on<Node: Exact>(
   root: Node,
   children: fn(Node) -> List<Node>,
   depth: Int,
-  facts: fn(Node) -> Facts,
+  is_solution: fn(Node) -> Bool,
+  cost: fn(Node) -> Cost,
 ) {
   require depth >= 0
 
   claim every measure: Measure {
-    true_amount(nodes_above(root, children, depth + 1), measure, facts)
-      == true_amount(nodes_above(root, children, depth), measure, facts)
-        + true_amount(row_at(root, children, depth), measure, facts)
+    true_amount(nodes_above(root, children, depth + 1), measure, is_solution, cost)
+      == true_amount(nodes_above(root, children, depth), measure, is_solution, cost)
+        + true_amount(row_at(root, children, depth), measure, is_solution, cost)
   }
 }
 

@@ -107,10 +107,10 @@ fn watch_tallies(model: Model, options: Options, seed: Int) -> (Report, List<Int
     options.probes,
     node => model.children(node),
     edit rng,
-    is_solution: node => model.sprouts[node].is_solution,
+    is_solution: node => model.is_solution(node),
     cost: node => {
       tallied.push(node)
-      model.sprouts[node].cost
+      model.cost(node)
     },
     category: node => model.sprouts[node].color,
   )
