@@ -2,20 +2,20 @@
 import big { Integer }
 import ./dice { Dice }
 import ./generation { Generation, are_groups_of, by_category }
+import ./options { Options }
 import ./positive { Positive }
 import ./tally { Cost, Measure, Tally, added }
 import ./top { Frontier }
 import ./truth {
-  branches_uniformly, ends_at, has_leaf, is_among, is_same_for_all, is_uniform, nodes_above, row_at,
-  row_adds_on, share_of, true_amount,
+  branches_uniformly, ends_at, has_leaf, is_among, is_same_for_all, is_tally_of, is_uniform,
+  nodes_above, row_at, row_adds_on, share_of, true_amount,
 }
 
 // A frontier that's sorted by category once, so that a probe can sample it without reading it all.
-// `depth` is the unfinished one, and `unfinished_tally` is what its listed nodes add to each probe.
+// `depth` is the unfinished one.
 pub type Start<Node: Owned + Copy, Category: Key + Owned + Copy> {
   pub readonly depth: Size,
   unfinished: Map<Category, List<Node>>,
-  pub readonly unfinished_tally: Tally,
   unopened: Map<Category, List<Node>>,
   pub readonly frontier: ProofOnly<Frontier<Node>>,
 }
@@ -27,28 +27,15 @@ pub spec fn Start.is_in(self, root: Node, children: fn(Node) -> List<Node>) -> B
     and are_groups_of(@unopened, @frontier.unopened)
 }
 
-pub spec fn Start.has_true_tally(
-  self,
-  is_solution: fn(Node) -> Bool,
-  cost: fn(Node) -> Cost,
-) -> Bool {
-  every measure: Measure {
-    @unfinished_tally.get(measure).value()
-      == true_amount(@frontier.unfinished, measure, is_solution, cost)
-  }
-}
-
 // What a probe estimates for each depth that it reached, from the start's depth on.
 pub data Descent { levels: List<Tally>, is_cut_off: Bool }
 
 pub fn Start.new(
   take frontier: Frontier<Node>,
-  take unfinished_tally: Tally,
   depth: Size,
   category: fn(Node) -> Category,
 ) -> Start<Node, Category> {
   claim result.depth == depth and identical(result.frontier, old frontier)
-  claim identical(result.unfinished_tally, old unfinished_tally)
   claim are_groups_of(result.unfinished, old frontier.unfinished)
   claim are_groups_of(result.unopened, old frontier.unopened)
 
@@ -56,42 +43,41 @@ pub fn Start.new(
     depth,
     frontier: proof_only(frontier),
     unfinished: by_category(take frontier.unfinished, category),
-    unfinished_tally,
     unopened: by_category(take frontier.unopened, category),
   }
 }
 
+// `unfinished_tally` is that of the nodes that the exact count listed at the start's depth.
 pub fn Start.descend<Node: Owned + Copy, Category: Key + Owned + Copy, E>(
   self,
   root: ProofOnly<Node>,
-  depth_limit: Size,
-  width: Positive?,
+  unfinished_tally: Tally,
+  options: Options,
   children: fn(Node) -> List<Node> fails E,
   is_solution: fn(Node) -> Bool,
   cost: fn(Node) -> Cost,
   category: fn(Node) -> Category,
   edit dice: any Dice,
 ) -> Descent fails E {
+  proved require @depth <= options.depth_limit
+
   // Children are only listed by a step down, which starts from no more nodes than the width.
   // There's one step to reach the start's depth, and one from each depth that the probe covers.
-  claim before Generation<Node, Category>.next(parents) { parents.is_within(width) }
-  claim if succeeds and @depth <= depth_limit {
-    Generation.next.calls.size == result.levels.size + 1
-  }
+  claim before Generation<Node, Category>.next(parents) { parents.is_within(options.width) }
+  claim if succeeds { Generation.next.calls.size == result.levels.size + 1 }
 
-  // No step starts from a node below the limit, and there's none if the exact count got that far.
-  claim if @depth > depth_limit { Generation.next never called }
+  // No step starts from a node below the limit.
   claim before Generation<Node, Category>.next(parents) {
-    not @is_in(root, children) or parents.is_no_deeper_than(root, children, depth_limit)
+    not @is_in(root, children) or parents.is_no_deeper_than(root, children, options.depth_limit)
   }
 
   // It covers nothing below the limit, and it's cut off nowhere else.
-  claim if succeeds { result.levels.size <= max(0, depth_limit + 1 - @depth) }
-  claim if succeeds and result.is_cut_off { @depth + result.levels.size > depth_limit }
+  claim if succeeds { result.levels.size <= options.depth_limit + 1 - @depth }
+  claim if succeeds and result.is_cut_off { @depth + result.levels.size > options.depth_limit }
 
   // It's cut off only if the tree goes on below it, and otherwise it has come to a leaf.
   claim if succeeds and @is_in(root, children) and result.is_cut_off {
-    row_at(root, children, depth_limit + 1).size > 0
+    row_at(root, children, options.depth_limit + 1).size > 0
   }
 
   claim if succeeds and @is_in(root, children) and not result.is_cut_off {
@@ -100,52 +86,52 @@ pub fn Start.descend<Node: Owned + Copy, Category: Key + Owned + Copy, E>(
   }
 
   // It includes the tally of the nodes that the exact count listed.
-  claim if succeeds and @is_in(root, children) and @depth <= depth_limit {
+  claim if succeeds and @is_in(root, children) {
     every measure: Measure {
-      added(result.levels, measure) >= @unfinished_tally.get(measure).value()
+      added(result.levels, measure) >= unfinished_tally.get(measure).value()
     }
   }
 
   // It adds nothing to that, if there are no other nodes from there down to the limit.
   claim if succeeds
       and @is_in(root, children)
-      and @depth <= depth_limit
       and @frontier.unopened.flat_map(children).size == 0
-      and (@depth == depth_limit or row_at(root, children, @depth + 1).size == 0) {
+      and (@depth == options.depth_limit or row_at(root, children, @depth + 1).size == 0) {
     every measure: Measure {
-      added(result.levels, measure) == @unfinished_tally.get(measure).value()
+      added(result.levels, measure) == unfinished_tally.get(measure).value()
     }
   }
 
   // With uniform branching, it gives the truth for any measure that's uniform too.
   claim if succeeds
       and @is_in(root, children)
-      and @depth <= depth_limit
-      and @has_true_tally(is_solution, cost)
-      and branches_uniformly(root, children, depth_limit) {
+      and is_tally_of(unfinished_tally, @frontier.unfinished, is_solution, cost)
+      and branches_uniformly(root, children, options.depth_limit) {
     every measure: Measure {
       if is_uniform(
         root,
         children,
-        depth_limit,
+        options.depth_limit,
         node => share_of(node, measure, is_solution, cost),
       ) {
         true_amount(nodes_above(root, children, @depth), measure, is_solution, cost)
             + added(result.levels, measure)
-          == true_amount(nodes_above(root, children, depth_limit + 1), measure, is_solution, cost)
+          == true_amount(
+            nodes_above(root, children, options.depth_limit + 1),
+            measure,
+            is_solution,
+            cost,
+          )
       }
     }
   }
 
-  // The exact count has tallied every depth down to the limit, and listed a node below it.
-  if @depth > depth_limit { return Descent { levels: [], is_cut_off: true } }
-
-  unlisted = @sample_unlisted(root, width, children, category, edit dice)
-  first_level = @first_tally(root, children, unlisted, is_solution, cost)
+  unlisted = @sample_unlisted(root, options.width, children, category, edit dice)
+  first_level = @first_tally(root, children, unfinished_tally, unlisted, is_solution, cost)
   var generation = @first_generation(root, children, unlisted, edit dice)
   var levels = List<Tally>()
-  while not generation.members.is_empty() and @depth + levels.size <= depth_limit {
-    decreases depth_limit - levels.size
+  while not generation.members.is_empty() and @depth + levels.size <= options.depth_limit {
+    decreases options.depth_limit - levels.size
     invariant Generation.next.calls.size == levels.size + 1
     invariant if @is_in(root, children) {
       generation.is_drawn_from(row_at(root, children, @depth + levels.size))
@@ -167,19 +153,19 @@ pub fn Start.descend<Node: Owned + Copy, Category: Key + Owned + Copy, E>(
     }
 
     invariant if @is_in(root, children)
-        and branches_uniformly(root, children, depth_limit)
-        and @depth + levels.size <= depth_limit {
+        and branches_uniformly(root, children, options.depth_limit)
+        and @depth + levels.size <= options.depth_limit {
       generation.weight() == row_at(root, children, @depth + levels.size).size
     }
 
     invariant if @is_in(root, children)
-        and @has_true_tally(is_solution, cost)
-        and branches_uniformly(root, children, depth_limit) {
+        and is_tally_of(unfinished_tally, @frontier.unfinished, is_solution, cost)
+        and branches_uniformly(root, children, options.depth_limit) {
       every measure: Measure {
         if is_uniform(
           root,
           children,
-          depth_limit,
+          options.depth_limit,
           node => share_of(node, measure, is_solution, cost),
         ) {
           true_amount(nodes_above(root, children, @depth), measure, is_solution, cost)
@@ -199,15 +185,15 @@ pub fn Start.descend<Node: Owned + Copy, Category: Key + Owned + Copy, E>(
       generation.needs_nodes(row_at(root, children, @depth + levels.size))
     }
 
-    proof if @is_in(root, children) and branches_uniformly(root, children, depth_limit) {
+    proof if @is_in(root, children) and branches_uniformly(root, children, options.depth_limit) {
       row = row_at(root, children, @depth + levels.size)
       row_adds_on(root, children, @depth + levels.size, is_solution, cost)
       prove every measure: Measure {
-        if @has_true_tally(is_solution, cost)
+        if is_tally_of(unfinished_tally, @frontier.unfinished, is_solution, cost)
             and is_uniform(
               root,
               children,
-              depth_limit,
+              options.depth_limit,
               node => share_of(node, measure, is_solution, cost),
             ) {
           level.get(measure).value() == true_amount(row, measure, is_solution, cost)
@@ -225,7 +211,7 @@ pub fn Start.descend<Node: Owned + Copy, Category: Key + Owned + Copy, E>(
     // The width only limits the listing of children, so every category is tallied first.
     levels.push(level)
     spec tallied = generation
-    generation.narrow(width, edit dice)
+    generation.narrow(options.width, edit dice)
     spec parents = generation
     proof if @is_in(root, children) {
       parents.stays_in_row(tallied, row_at(root, children, @depth + levels.size - 1))
@@ -236,7 +222,8 @@ pub fn Start.descend<Node: Owned + Copy, Category: Key + Owned + Copy, E>(
       row = row_at(root, children, @depth + levels.size - 1)
       generation.stays_in_tree(parents, row, children)
       if generation.members.is_empty() { parents.finds_leaf(row, children) }
-      if branches_uniformly(root, children, depth_limit) and @depth + levels.size <= depth_limit {
+      if branches_uniformly(root, children, options.depth_limit)
+          and @depth + levels.size <= options.depth_limit {
         parents.has_true_families(row, children)
       }
     }
@@ -245,11 +232,11 @@ pub fn Start.descend<Node: Owned + Copy, Category: Key + Owned + Copy, E>(
   proof if @is_in(root, children) {
     generation.needs_nodes(row_at(root, children, @depth + levels.size))
     if row_at(root, children, @depth + levels.size).size == 0 {
-      ends_at(root, children, @depth + levels.size, depth_limit + 1)
+      ends_at(root, children, @depth + levels.size, options.depth_limit + 1)
     }
 
-    if row_at(root, children, depth_limit + 1).size == 0 {
-      ends_at(root, children, depth_limit + 1, @depth + levels.size)
+    if row_at(root, children, options.depth_limit + 1).size == 0 {
+      ends_at(root, children, options.depth_limit + 1, @depth + levels.size)
     }
   }
 
@@ -308,25 +295,26 @@ fn Start.first_tally<Node: Owned + Copy, Category: Key + Owned + Copy, E>(
   self,
   root: ProofOnly<Node>,
   children: fn(Node) -> List<Node> fails E,
+  unfinished_tally: Tally,
   unlisted: Generation<Node, Category>,
   is_solution: fn(Node) -> Bool,
   cost: fn(Node) -> Cost,
 ) -> Tally {
   claim every measure: Measure {
-    result.get(measure).value() >= @unfinished_tally.get(measure).value()
+    result.get(measure).value() >= unfinished_tally.get(measure).value()
   }
 
   claim if @is_sampled_by(unlisted, root, children)
       and @frontier.unopened.flat_map(children).size == 0 {
     every measure: Measure {
-      result.get(measure).value() == @unfinished_tally.get(measure).value()
+      result.get(measure).value() == unfinished_tally.get(measure).value()
     }
   }
 
   // Where the nodes are alike, the listed ones and the sample make up the whole depth.
   claim every measure: Measure {
     if @is_in(root, children)
-        and @has_true_tally(is_solution, cost)
+        and is_tally_of(unfinished_tally, @frontier.unfinished, is_solution, cost)
         and @is_sampled_by(unlisted, root, children)
         and is_same_for_all(row_at(root, children, @depth - 1), node => children(node).size)
         and is_same_for_all(
@@ -341,7 +329,7 @@ fn Start.first_tally<Node: Owned + Copy, Category: Key + Owned + Copy, E>(
     unlisted.has_true_amount(@frontier.unopened.flat_map(children), measure, is_solution, cost)
   }
 
-  @unfinished_tally.plus(unlisted.tally(is_solution, cost))
+  unfinished_tally.plus(unlisted.tally(is_solution, cost))
 }
 
 // The listed nodes join every probe, so that it can go on below them too.

@@ -1,38 +1,36 @@
 import big { Integer }
 import random
+import ./handover { hand_over }
 import ./model { Color, Model, Sprout, color_widths }
 import ./odometer { Odometer, small }
-import ./sizeup { Figures, Options }
+import ./prober { Prober }
+import ./sizeup { Figures }
 import ./top { count_top }
 
-fn start_of(model: Model, budget: Int) -> Start<Int, Color>? {
+// There's none for a tree that fits the budget.
+fn prober_of(model: Model, options: Options) -> Prober<Int, Color>? {
   top = count_top(
     0,
-    budget,
+    options.exact_budget,
     node => model.children(node),
     node => model.is_solution(node),
     node => model.cost(node),
   )
+
   frontier = try top.frontier
-  Start(
-    frontier,
-    model.tally(frontier.unfinished),
-    top.levels.size,
-    node => model.sprouts[node].color,
+  (stop, _) = hand_over(
+    top.levels,
+    frontier.unfinished,
+    options.depth_limit,
+    node => model.is_solution(node),
+    node => model.cost(node),
   )
+
+  Prober(0, Start(frontier, top.levels.size, node => model.sprouts[node].color), stop, options)
 }
 
-fn probe(
-  model: Model,
-  start: Start<Int, Color>,
-  limit: Size,
-  width: Positive?,
-  edit dice: any Dice,
-) -> Descent {
-  start.descend(
-    proof_only(0),
-    limit,
-    width,
+fn probe(model: Model, prober: Prober<Int, Color>, edit dice: any Dice) -> Descent {
+  prober.probe(
     node => model.children(node),
     node => model.is_solution(node),
     node => model.cost(node),
@@ -45,20 +43,21 @@ fn probe(
 test "over all its possible outcomes, a probe averages the truth" (sprouts: [Sprout; 9]) {
   model = Model(sprouts)
   width = each(color_widths)
-  for budget in 1..model.size() {
-    start = start_of(model, budget) else panic("the tree is over the budget")
+  for exact_budget in 1..model.size() {
+    prober =
+      prober_of(model, Options { exact_budget, width }) else panic("the tree is over the budget")
     var dice = Odometer(), means = List.filled(model.height() + 1, [0.0; 3])
     loop {
-      descent = probe(model, start, 99, width, edit dice)
+      descent = probe(model, prober, edit dice)
       chance = dice.chance()
       for step, level in descent.levels {
-        for i, n in columns(level) { means[start.depth + step][i] += chance * F64(n) }
+        for i, n in columns(level) { means[prober.start.depth + step][i] += chance * F64(n) }
       }
 
       if not dice.advance() { break }
     }
 
-    for depth in start.depth..=model.height() {
+    for depth in prober.start.depth..=model.height() {
       for i, truth in columns(model.tally(model.nodes_at(depth))) {
         expect (means[depth][i] - F64(truth)).abs() < 1e-9
       }
@@ -76,14 +75,14 @@ test "any set of equally heavy categories is as likely as another to go on toget
   )
 
   (width, sets) = each((1, 5), (2, 10), (3, 10), (4, 5))
-  start = Start(frontier, Tally.zero(), 1, node => node)
+  start = Start(frontier, 1, node => node)
   var dice = Odometer(), odds = Map<List<Int>, F64>()
   loop {
     var opened = List<Int>()
     _ = start.descend(
       proof_only(0),
-      99,
-      width,
+      Tally.zero(),
+      Options { width },
       node => {
         if node > 0 { opened.push(node) }
         if node == 0 { leaves } else { [] }
@@ -108,16 +107,19 @@ fn columns(tally: Tally) -> [Int; 3] {
 
 test "a limit only shortens a probe, and it's cut off if so" (sprouts: [Sprout], seed: u8) {
   model = Model(sprouts)
-  start = start_of(model, 1 + Int(seed) % model.size()) else return
-  width = each(color_widths)
+  exact_budget = 1 + Int(seed) % model.size()
+  options = Options { exact_budget, depth_limit: model.height(), width: each(color_widths) }
+  prober = prober_of(model, options) else return
   var rng = random.new(seed)
-  whole = probe(model, start, model.height(), width, edit rng)
+  whole = probe(model, prober, edit rng)
   expect not whole.is_cut_off
 
   for limit in 0..model.height() {
+    limited =
+      prober_of(model, Options { ..options, depth_limit: limit }) else panic("it's the same count")
     rng = random.new(seed)
-    short = probe(model, start, limit, width, edit rng)
-    expect short.levels == whole.levels.first_items(max(0, limit + 1 - start.depth))
+    short = probe(model, limited, edit rng)
+    expect short.levels == whole.levels.first_items(max(0, limit + 1 - prober.start.depth))
     expect short.is_cut_off == (short.levels.size < whole.levels.size)
   }
 }
@@ -129,10 +131,11 @@ test "an estimate is the mean of those probes" (sprouts: [Sprout], seed: u8, lim
   width = each(color_widths)
   exact_budget = 1 + Int(seed) % model.size()
   options = Options { exact_budget, probes: 4, depth_limit: limit, width }
-  start = start_of(model, options.exact_budget) else return
+  prober = prober_of(model, options) else return
   var rng = random.new(seed)
-  descents = List.filled_by(4, _ => probe(model, start, limit, width, edit rng))
-  counted = List.filled_by(min(start.depth, Int(limit) + 1), d => model.tally(model.nodes_at(d)))
+  descents = List.filled_by(4, _ => probe(model, prober, edit rng))
+  counted =
+    List.filled_by(min(prober.start.depth, Int(limit) + 1), d => model.tally(model.nodes_at(d)))
   paths = descents.map(descent => counted + descent.levels)
 
   found = model.estimate(options, seed)
@@ -188,12 +191,10 @@ fn colors_among(model: Model, nodes: [Int]) -> Int {
 
 test "a probe weighs each category of a family once at most" (sprouts: [Sprout], seed: u8) {
   model = Model(sprouts)
-  start = start_of(model, 1 + Int(seed) % model.size()) else return
-  var dice = CountingDice { rng: random.new(seed) }, allowed = start.unfinished.size
-  _ = start.descend(
-    proof_only(0),
-    model.height(),
-    none,
+  options = Options { exact_budget: 1 + Int(seed) % model.size(), depth_limit: model.height() }
+  prober = prober_of(model, options) else return
+  var dice = CountingDice { rng: random.new(seed) }, allowed = prober.start.unfinished.size
+  _ = prober.probe(
     node => {
       family = model.children(node)
       allowed += colors_among(model, family)

@@ -1,13 +1,14 @@
 // Sends probes down a tree that's over its budget, and records them in a survey.
 import random
-import ./descent { Start }
+import ./descent { Descent, Start }
+import ./dice { Dice }
 import ./generation { Generation }
+import ./handover { Stop }
 import ./options { Options }
 import ./report { Report }
 import ./survey { Survey }
-import ./tally { Cost, Measure, Tally, added }
+import ./tally { Cost, Measure, added }
 import ./target { Target }
-import ./top { Frontier, tally_each }
 import ./truth {
   are_true, branches_uniformly, deeper_has_more, fits, is_tally_of, nodes_above, row_at, lists_all,
   true_amount, true_levels_add_up,
@@ -19,8 +20,10 @@ part proofs/prober
 pub type Prober<Node: Owned + Copy, Category: Key + Owned + Copy> {
   pub readonly root: ProofOnly<Node>,
   pub readonly start: Start<Node, Category>,
+  pub readonly stop: Stop,
   pub readonly options: Options,
 }
+  claim (@stop is :below_limit) == (@start.depth > @options.depth_limit)
 
 // The prober starts where the budget ran out, and the survey has only the true count and probes
 // that keep the rules.
@@ -32,16 +35,13 @@ pub spec fn Prober.is_true_with(
   cost: fn(Node) -> Cost,
 ) -> Bool {
   above = nodes_above(@root, children, @start.depth).size
+  listed = @start.frontier.listed(@root, children, @start.depth, @options.depth_limit)
   @start.is_in(@root, children)
     and above <= @options.exact_budget < above + @start.frontier.unfinished.size
     and @start.frontier.is_first_over(@root, children, @start.depth, @options.exact_budget)
     and not fits(@root, children, @options.exact_budget)
-    and (if @start.depth > @options.depth_limit {
-      every measure: Measure { @start.unfinished_tally.get(measure).value() == 0 }
-    } else {
-      @start.has_true_tally(is_solution, cost)
-    })
-    and survey.lists(@start.unfinished_tally)
+    and @stop.is_true_of(@start.frontier.unfinished, is_solution, cost)
+    and is_tally_of(survey.listed, listed, is_solution, cost)
     and survey.counted.size == min(@start.depth, @options.depth_limit + 1)
     and are_true(survey.counted, @root, children, is_solution, cost)
     and survey.counted.size + survey.probed.size <= @options.depth_limit + 1
@@ -53,25 +53,38 @@ pub spec fn Prober.is_true_with(
     }
 }
 
-// `depth` is the one that the exact count was listing when it stopped.
 pub fn Prober.new(
   root: Node,
-  take frontier: Frontier<Node>,
-  depth: Size,
+  take start: Start<Node, Category>,
+  take stop: Stop,
   options: Options,
+) -> Prober<Node, Category> {
+  proved require (stop is :below_limit) == (start.depth > options.depth_limit)
+
+  Prober { root: proof_only(root), start, stop, options }
+}
+
+// Returns what one probe finds beyond the depths that were counted.
+pub fn Prober.probe<Node: Owned + Copy, Category: Key + Owned + Copy, E>(
+  self,
+  children: fn(Node) -> List<Node> fails E,
   is_solution: fn(Node) -> Bool,
   cost: fn(Node) -> Cost,
   category: fn(Node) -> Category,
-) -> Prober<Node, Category> {
-  // Nodes below the limit add nothing, so the caller isn't asked about them.
-  unfinished_tally = if depth <= options.depth_limit {
-    tally_each(frontier.unfinished, is_solution, cost)
-  } else {
-    Tally.zero()
+  edit dice: any Dice,
+) -> Descent fails E {
+  // No step starts from a node below the limit, and there's none if the exact count got that far.
+  claim if @start.depth > @options.depth_limit { Generation.next never called }
+  claim before Generation<Node, Category>.next(parents) {
+    not @start.is_in(@root, children)
+      or parents.is_no_deeper_than(@root, children, @options.depth_limit)
   }
 
-  start = Start(frontier, unfinished_tally, depth, category)
-  Prober { root: proof_only(root), start, options }
+  match @stop {
+    :within_limit(tally) =>
+      @start.descend(@root, tally, @options, children, is_solution, cost, category, edit dice)
+    :below_limit => Descent { levels: [], is_cut_off: true }
+  }
 }
 
 // Adds one probe to the survey, or nothing if it fails.
@@ -97,17 +110,7 @@ pub fn Prober.send<Node: Owned + Copy, Category: Key + Owned + Copy, E>(
     @is_true_with(survey, children, is_solution, cost)
   }
 
-  descent = @start.descend(
-    @root,
-    @options.depth_limit,
-    @options.width,
-    children,
-    is_solution,
-    cost,
-    category,
-    edit rng,
-  )
-
+  descent = @probe(children, is_solution, cost, category, edit rng)
   survey.add(descent)
   proof if @is_true_with(old survey, children, is_solution, cost) {
     latest = survey.probes[survey.probes.size - 1]
@@ -191,7 +194,7 @@ pub fn Prober.run_trial<Node: Owned + Copy, Category: Key + Owned + Copy, E>(
     )
   }
 
-  var trial = Survey(survey.counted, @start.unfinished_tally), wanted: Int = @options.probes
+  var trial = survey.without_probes(), wanted: Int = @options.probes
   loop {
     invariant @options.probes <= wanted <= target.trial_limit() and trial.probes.size < wanted
     invariant Prober.send.calls.size == trial.probes.size

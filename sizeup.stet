@@ -10,7 +10,9 @@ pub module
 
 import random
 import ./amount
+import ./descent { Start }
 import ./generation { Generation }
+import ./handover { hand_over }
 import ./options
 import ./positive
 import ./prober { Prober }
@@ -227,10 +229,9 @@ pub fn open<Node: Owned + Copy, Category: Key + Owned + Copy, E>(
   var top = count_top(root, options.exact_budget, children, is_solution, cost)
 
   frontier = top.frontier.take() else return OpenEstimate { options, state: :exact(top.levels) }
-  prober = Prober(root, frontier, top.levels.size, options, is_solution, cost, category)
-
-  // The count goes on past the depth limit, in case the whole tree fits. This one didn't.
-  survey = Survey(top.levels.first_items(options.depth_limit + 1), prober.start.unfinished_tally)
+  (stop, survey) =
+    hand_over(top.levels, frontier.unfinished, options.depth_limit, is_solution, cost)
+  prober = Prober(root, Start(frontier, top.levels.size, category), stop, options)
   OpenEstimate { options, state: :probed(prober, survey) }
 }
 

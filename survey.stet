@@ -39,6 +39,11 @@ pub fn Survey.new(counted: [Tally], unfinished_tally: Tally) -> Survey {
   Survey { counted, counted_total, listed: counted_total.plus(unfinished_tally) }
 }
 
+// Returns a survey of the same count, with no probes and no label from a trial.
+pub fn Survey.without_probes(self) -> Survey {
+  Survey { counted: @counted, counted_total: @counted_total, listed: @listed }
+}
+
 pub fn Survey.add(edit self, descent: Descent) {
   claim identical(@counted, old @counted)
     and @probed.size == max(old @probed.size, descent.levels.size)

@@ -44,6 +44,18 @@ pub spec fn Frontier.is_first_over(
   1 <= opened <= last.size and listed_after(root, children, depth - 1, opened - 1).size <= budget
 }
 
+// The nodes that the count listed down to the limit, if it stopped while listing the depth `stop`.
+pub spec fn Frontier.listed(
+  self,
+  root: Node,
+  children: fn(Node) -> List<Node>,
+  stop: Int,
+  limit: Int,
+) -> List<Node> {
+  if stop > limit { return nodes_above(root, children, limit + 1) }
+  nodes_above(root, children, stop) + @unfinished
+}
+
 // The root is always counted, so the budget is at least 1.
 pub fn count_top<Node: Owned + Copy, E>(
   root: Node,

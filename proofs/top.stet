@@ -7,18 +7,6 @@ pub proof fn Frontier.splits_row(self, root: Node, children: fn(Node) -> List<No
   claim identical(row_at(root, children, depth), @unfinished + @unopened.flat_map(children))
 }
 
-// The nodes that the count listed down to the limit, if it stopped while listing the depth `stop`.
-pub spec fn Frontier.listed(
-  self,
-  root: Node,
-  children: fn(Node) -> List<Node>,
-  stop: Int,
-  limit: Int,
-) -> List<Node> {
-  if stop > limit { return nodes_above(root, children, limit + 1) }
-  nodes_above(root, children, stop) + @unfinished
-}
-
 // The count was over its budget before it came to any node that it didn't open.
 proof fn Frontier.bounds_opened(
   self,
