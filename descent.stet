@@ -1,15 +1,17 @@
 // Sends one probe from where the exact count stopped to the bottom of the tree, or the depth limit.
 import big { Integer }
 import ./dice { Dice }
-import ./generation { Generation, are_groups_of, by_category }
+import ./generation { Generation, are_groups_of, by_category, estimates_row }
 import ./options { Options }
 import ./positive { Positive }
 import ./tally { Cost, Measure, Tally, added }
 import ./top { Frontier }
 import ./truth {
-  branches_uniformly, ends_at, has_leaf, is_among, is_same_for_all, is_tally_of, is_uniform,
-  nodes_above, row_at, row_adds_on, share_of, true_amount,
+  branches_uniformly, ends_at, has_leaf, is_same_for_all, is_tally_of, is_uniform_in, nodes_above,
+  row_adds_on, row_at, share_of, true_amount,
 }
+
+part proofs/descent
 
 // A frontier that's sorted by category once, so that a probe can sample it without reading it all.
 // `depth` is the unfinished one.
@@ -61,69 +63,24 @@ pub fn Start.descend<Node: Owned + Copy, Category: Key + Owned + Copy, E>(
 ) -> Descent fails E {
   proved require @depth <= options.depth_limit
 
-  // Children are only listed by a step down, which starts from no more nodes than the width.
-  // There's one step to reach the start's depth, and one from each depth that the probe covers.
+  spec is_in_tree = @is_in(root, children)
+  spec limit = options.depth_limit
+
+  // Children are only listed by a step down, from no more nodes than the width and none below the
+  // limit. There's one step to reach the start's depth, and one from each depth that's covered.
   claim before Generation<Node, Category>.next(parents) { parents.is_within(options.width) }
+  claim before Generation<Node, Category>.next(parents) {
+    not is_in_tree or parents.is_no_deeper_than(root, children, limit)
+  }
+
   claim if succeeds { Generation.next.calls.size == result.levels.size + 1 }
 
-  // No step starts from a node below the limit.
-  claim before Generation<Node, Category>.next(parents) {
-    not @is_in(root, children) or parents.is_no_deeper_than(root, children, options.depth_limit)
-  }
-
   // It covers nothing below the limit, and it's cut off nowhere else.
-  claim if succeeds { result.levels.size <= options.depth_limit + 1 - @depth }
-  claim if succeeds and result.is_cut_off { @depth + result.levels.size > options.depth_limit }
-
-  // It's cut off only if the tree goes on below it, and otherwise it has come to a leaf.
-  claim if succeeds and @is_in(root, children) and result.is_cut_off {
-    row_at(root, children, options.depth_limit + 1).size > 0
-  }
-
-  claim if succeeds and @is_in(root, children) and not result.is_cut_off {
-    result.levels.size > 0
-      and has_leaf(row_at(root, children, @depth + result.levels.size - 1), children)
-  }
-
-  // It includes the tally of the nodes that the exact count listed.
-  claim if succeeds and @is_in(root, children) {
-    every measure: Measure {
-      added(result.levels, measure) >= unfinished_tally.get(measure).value()
-    }
-  }
-
-  // It adds nothing to that, if there are no other nodes from there down to the limit.
-  claim if succeeds
-      and @is_in(root, children)
-      and @frontier.unopened.flat_map(children).size == 0
-      and (@depth == options.depth_limit or row_at(root, children, @depth + 1).size == 0) {
-    every measure: Measure {
-      added(result.levels, measure) == unfinished_tally.get(measure).value()
-    }
-  }
-
-  // With uniform branching, it gives the truth for any measure that's uniform too.
-  claim if succeeds
-      and @is_in(root, children)
-      and is_tally_of(unfinished_tally, @frontier.unfinished, is_solution, cost)
-      and branches_uniformly(root, children, options.depth_limit) {
-    every measure: Measure {
-      if is_uniform(
-        root,
-        children,
-        options.depth_limit,
-        node => share_of(node, measure, is_solution, cost),
-      ) {
-        true_amount(nodes_above(root, children, @depth), measure, is_solution, cost)
-            + added(result.levels, measure)
-          == true_amount(
-            nodes_above(root, children, options.depth_limit + 1),
-            measure,
-            is_solution,
-            cost,
-          )
-      }
-    }
+  claim if succeeds { @depth + result.levels.size <= limit + 1 }
+  claim if succeeds and result.is_cut_off { @depth + result.levels.size > limit }
+  claim if succeeds and is_in_tree { @ends_truly(result, root, children, limit) }
+  claim if succeeds and is_in_tree {
+    @tallies_truly(result.levels, unfinished_tally, root, children, is_solution, cost, limit)
   }
 
   unlisted = @sample_unlisted(root, options.width, children, category, edit dice)
@@ -131,117 +88,73 @@ pub fn Start.descend<Node: Owned + Copy, Category: Key + Owned + Copy, E>(
   var generation = @first_generation(root, children, unlisted, edit dice)
   var levels = List<Tally>()
   while not generation.members.is_empty() and @depth + levels.size <= options.depth_limit {
-    decreases options.depth_limit - levels.size
+    decreases limit - levels.size
     invariant Generation.next.calls.size == levels.size + 1
-    invariant if @is_in(root, children) {
-      generation.is_drawn_from(row_at(root, children, @depth + levels.size))
+    invariant levels.is_empty() or identical(levels[0], first_level)
+    invariant if is_in_tree {
+      (levels.size > 0 or not generation.members.is_empty())
+        and generation.samples(root, children, @depth + levels.size, limit)
+        and @estimates_later_rows(levels, root, children, is_solution, cost, limit)
     }
 
-    invariant if @is_in(root, children) and generation.members.is_empty() {
-      levels.size > 0 and has_leaf(row_at(root, children, @depth + levels.size - 1), children)
-    }
-
-    invariant levels.is_empty()
-      or every measure: Measure { added(levels, measure) >= first_level.get(measure).value() }
-
-    invariant if levels.size == 1 {
-      every measure: Measure { added(levels, measure) == first_level.get(measure).value() }
-    }
-
-    invariant if @is_in(root, children) and levels.size > 1 {
-      row_at(root, children, @depth + 1).size > 0
-    }
-
-    invariant if @is_in(root, children)
-        and branches_uniformly(root, children, options.depth_limit)
-        and @depth + levels.size <= options.depth_limit {
-      generation.weight() == row_at(root, children, @depth + levels.size).size
-    }
-
-    invariant if @is_in(root, children)
-        and is_tally_of(unfinished_tally, @frontier.unfinished, is_solution, cost)
-        and branches_uniformly(root, children, options.depth_limit) {
-      every measure: Measure {
-        if is_uniform(
-          root,
-          children,
-          options.depth_limit,
-          node => share_of(node, measure, is_solution, cost),
-        ) {
-          true_amount(nodes_above(root, children, @depth), measure, is_solution, cost)
-              + added(levels, measure)
-            == true_amount(
-              nodes_above(root, children, @depth + levels.size),
-              measure,
-              is_solution,
-              cost,
-            )
-        }
-      }
-    }
-
-    level = if levels.is_empty() { first_level } else { generation.tally(is_solution, cost) }
-    proof if @is_in(root, children) {
-      generation.needs_nodes(row_at(root, children, @depth + levels.size))
-    }
-
-    proof if @is_in(root, children) and branches_uniformly(root, children, options.depth_limit) {
-      row = row_at(root, children, @depth + levels.size)
-      row_adds_on(root, children, @depth + levels.size, is_solution, cost)
-      prove every measure: Measure {
-        if is_tally_of(unfinished_tally, @frontier.unfinished, is_solution, cost)
-            and is_uniform(
-              root,
-              children,
-              options.depth_limit,
-              node => share_of(node, measure, is_solution, cost),
-            ) {
-          level.get(measure).value() == true_amount(row, measure, is_solution, cost)
-        }
-      } by {
-        if levels.is_empty() {
-          prove is_same_for_all(row_at(root, children, @depth - 1), node => children(node).size)
-          prove is_same_for_all(row, node => share_of(node, measure, is_solution, cost))
-        } else {
-          generation.has_true_amount(row, measure, is_solution, cost)
-        }
-      }
+    proof if is_in_tree {
+      generation.tallies_sample(root, children, is_solution, cost, @depth + levels.size, limit)
     }
 
     // The width only limits the listing of children, so every category is tallied first.
-    levels.push(level)
-    spec tallied = generation
+    levels.push(if levels.is_empty() { first_level } else { generation.tally(is_solution, cost) })
     generation.narrow(options.width, edit dice)
-    spec parents = generation
-    proof if @is_in(root, children) {
-      parents.stays_in_row(tallied, row_at(root, children, @depth + levels.size - 1))
-    }
-
     generation = generation.next(children, category, edit dice)
-    proof if @is_in(root, children) {
-      row = row_at(root, children, @depth + levels.size - 1)
-      generation.stays_in_tree(parents, row, children)
-      if generation.members.is_empty() { parents.finds_leaf(row, children) }
-      if branches_uniformly(root, children, options.depth_limit)
-          and @depth + levels.size <= options.depth_limit {
-        parents.has_true_families(row, children)
-      }
-    }
-  }
-
-  proof if @is_in(root, children) {
-    generation.needs_nodes(row_at(root, children, @depth + levels.size))
-    if row_at(root, children, @depth + levels.size).size == 0 {
-      ends_at(root, children, @depth + levels.size, options.depth_limit + 1)
-    }
-
-    if row_at(root, children, options.depth_limit + 1).size == 0 {
-      ends_at(root, children, options.depth_limit + 1, @depth + levels.size)
-    }
   }
 
   // A probe that finds only leaves at the limit has lost nothing, so it isn't cut off.
-  Descent { levels, is_cut_off: not generation.members.is_empty() }
+  descent = Descent { levels, is_cut_off: not generation.members.is_empty() }
+  proof if is_in_tree {
+    @finishes_truly(descent, generation, unfinished_tally, root, children, is_solution, cost, limit)
+  }
+
+  descent
+}
+
+// A probe is cut off only if the tree goes on below the limit, and otherwise it has come to a leaf.
+pub spec fn Start.ends_truly(
+  self,
+  descent: Descent,
+  root: Node,
+  children: fn(Node) -> List<Node>,
+  limit: Int,
+) -> Bool {
+  if descent.is_cut_off { return row_at(root, children, limit + 1).size > 0 }
+  descent.levels.size > 0
+    and has_leaf(row_at(root, children, @depth + descent.levels.size - 1), children)
+}
+
+// A probe's levels include the tally of the unfinished depth's listed nodes. They add nothing to
+// it if there are no other nodes from there down to the limit, and they're true in a uniform tree.
+pub spec fn Start.tallies_truly(
+  self,
+  levels: [Tally],
+  unfinished_tally: Tally,
+  root: Node,
+  children: fn(Node) -> List<Node>,
+  is_solution: fn(Node) -> Bool,
+  cost: fn(Node) -> Cost,
+  limit: Int,
+) -> Bool {
+  opaque
+
+  has_no_others = @frontier.unopened.flat_map(children).size == 0
+    and (@depth == limit or row_at(root, children, @depth + 1).size == 0)
+  every measure: Measure {
+    sum = added(levels, measure)
+    sum >= unfinished_tally.get(measure).value()
+      and (not has_no_others or sum == unfinished_tally.get(measure).value())
+      and if is_tally_of(unfinished_tally, @frontier.unfinished, is_solution, cost)
+          and is_uniform_in(root, children, is_solution, cost, limit, measure) {
+            true_amount(nodes_above(root, children, @depth), measure, is_solution, cost) + sum
+              == true_amount(nodes_above(root, children, limit + 1), measure, is_solution, cost)
+          }
+  }
 }
 
 // The generation stands for the children of the nodes that the exact count didn't open.
@@ -290,6 +203,34 @@ fn Start.sample_unlisted<Node: Owned + Copy, Category: Key + Owned + Copy, E>(
   unlisted
 }
 
+// The level includes the listed nodes' tally, and is just that if its depth has no others. Where
+// the nodes are alike, it's the true tally of the whole depth.
+spec fn Start.is_first_tally(
+  self,
+  level: Tally,
+  unfinished_tally: Tally,
+  root: Node,
+  children: fn(Node) -> List<Node>,
+  is_solution: fn(Node) -> Bool,
+  cost: fn(Node) -> Cost,
+) -> Bool {
+  opaque
+
+  row = row_at(root, children, @depth)
+  every measure: Measure {
+    amount = level.get(measure).value()
+    amount >= unfinished_tally.get(measure).value()
+      and (@frontier.unopened.flat_map(children).size > 0
+        or amount == unfinished_tally.get(measure).value())
+      and if @is_in(root, children)
+          and is_tally_of(unfinished_tally, @frontier.unfinished, is_solution, cost)
+          and is_same_for_all(row_at(root, children, @depth - 1), node => children(node).size)
+          and is_same_for_all(row, node => share_of(node, measure, is_solution, cost)) {
+            amount == true_amount(row, measure, is_solution, cost)
+          }
+  }
+}
+
 // The listed nodes are tallied already, so only the rest of their depth is estimated.
 fn Start.first_tally<Node: Owned + Copy, Category: Key + Owned + Copy, E>(
   self,
@@ -304,29 +245,10 @@ fn Start.first_tally<Node: Owned + Copy, Category: Key + Owned + Copy, E>(
     result.get(measure).value() >= unfinished_tally.get(measure).value()
   }
 
-  claim if @is_sampled_by(unlisted, root, children)
-      and @frontier.unopened.flat_map(children).size == 0 {
-    every measure: Measure {
-      result.get(measure).value() == unfinished_tally.get(measure).value()
-    }
-  }
-
-  // Where the nodes are alike, the listed ones and the sample make up the whole depth.
-  claim every measure: Measure {
-    if @is_in(root, children)
-        and is_tally_of(unfinished_tally, @frontier.unfinished, is_solution, cost)
-        and @is_sampled_by(unlisted, root, children)
-        and is_same_for_all(row_at(root, children, @depth - 1), node => children(node).size)
-        and is_same_for_all(
-          row_at(root, children, @depth),
-          node => share_of(node, measure, is_solution, cost),
-        ) {
-      result.get(measure).value()
-        == true_amount(row_at(root, children, @depth), measure, is_solution, cost)
-    }
+  claim if @is_sampled_by(unlisted, root, children) {
+    @is_first_tally(result, unfinished_tally, root, children, is_solution, cost)
   } by {
-    @frontier.splits_row(root, children, @depth)
-    unlisted.has_true_amount(@frontier.unopened.flat_map(children), measure, is_solution, cost)
+    @adds_sample(result, unfinished_tally, unlisted, root, children, is_solution, cost)
   }
 
   unfinished_tally.plus(unlisted.tally(is_solution, cost))

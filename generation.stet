@@ -6,7 +6,8 @@ import ./positive { Positive }
 import ./tally { Cost, Measure, Tally }
 import ./thinning { thin }
 import ./truth {
-  families_add_up, has_leaf, is_among, is_same_for_all, row_at, share_of, true_amount,
+  branches_uniformly, families_add_up, has_leaf, is_among, is_same_for_all, is_uniform_in, row_at,
+  share_of, true_amount,
 }
 
 part proofs/generation
@@ -154,6 +155,20 @@ pub spec fn Generation.is_born_of(
   }
 }
 
+// Its members are children of the parents', and it has each parent's weight once for each child.
+// It's empty only if the parents are all leaves.
+pub spec fn Generation.follows(
+  self,
+  parents: Generation<Node, Category>,
+  children: fn(Node) -> List<Node>,
+) -> Bool {
+  @is_born_of(parents, children)
+    and @weight()
+      == parents.members.values().sum(parent => parent.weight.value() * children(parent.node).size)
+    and (not @members.is_empty()
+      or every _, parent in parents.members { children(parent.node).size == 0 })
+}
+
 // Returns the generation one depth down, where each child starts with its parent's weight.
 pub fn Generation.next<Node: Owned + Copy, Category: Key + Owned + Copy, E>(
   self,
@@ -161,16 +176,7 @@ pub fn Generation.next<Node: Owned + Copy, Category: Key + Owned + Copy, E>(
   category: fn(Node) -> Category,
   edit dice: any Dice,
 ) -> Generation<Node, Category> fails E {
-  claim if succeeds {
-    result.weight()
-      == @members.values().sum(parent => parent.weight.value() * children(parent.node).size)
-  }
-
-  claim if succeeds and result.members.is_empty() {
-    every _, parent in @members { children(parent.node).size == 0 }
-  }
-
-  claim if succeeds { result.is_born_of(self, children) }
+  claim if succeeds { result.follows(self, children) }
 
   var next = Generation<Node, Category>.new()
   for _, parent in @members {
@@ -191,12 +197,22 @@ pub fn Generation.next<Node: Owned + Copy, Category: Key + Owned + Copy, E>(
   next
 }
 
+// Each member counts for as many nodes as its weight.
+pub spec fn Generation.is_tallied_by(
+  self,
+  tally: Tally,
+  is_solution: fn(Node) -> Bool,
+  cost: fn(Node) -> Cost,
+) -> Bool {
+  every measure: Measure {
+    amount = tally.get(measure).value()
+    amount >= 0 and amount == @weighted_sum(node => share_of(node, measure, is_solution, cost))
+  }
+}
+
 pub fn Generation.tally(self, is_solution: fn(Node) -> Bool, cost: fn(Node) -> Cost) -> Tally {
   claim result.nodes.value() == @weight()
-  claim every measure: Measure { result.get(measure).value() >= 0 }
-  claim every measure: Measure {
-    result.get(measure).value() == @weighted_sum(node => share_of(node, measure, is_solution, cost))
-  }
+  claim @is_tallied_by(result, is_solution, cost)
 
   var tally = Tally.zero()
   for _, member in @members {

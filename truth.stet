@@ -182,6 +182,19 @@ pub spec fn branches_uniformly<Node: Exact>(
   is_uniform(root, children, limit - 1, node => children(node).size)
 }
 
+// The tree branches uniformly, and the nodes at each depth all add as much to this measure.
+pub spec fn is_uniform_in<Node: Exact>(
+  root: Node,
+  children: fn(Node) -> List<Node>,
+  is_solution: fn(Node) -> Bool,
+  cost: fn(Node) -> Cost,
+  limit: Int,
+  measure: Measure,
+) -> Bool {
+  branches_uniformly(root, children, limit)
+    and is_uniform(root, children, limit, node => share_of(node, measure, is_solution, cost))
+}
+
 // These are the true tallies of the tree's first depths.
 pub spec fn are_true<Node: Exact>(
   levels: [Tally],

@@ -1,0 +1,120 @@
+// Lemmas on how a probe's levels add up.
+part of descent
+
+// The listed nodes and the sample make up the start's depth between them.
+proof fn Start.adds_sample(
+  self,
+  level: Tally,
+  unfinished_tally: Tally,
+  unlisted: Generation<Node, Category>,
+  root: Node,
+  children: fn(Node) -> List<Node>,
+  is_solution: fn(Node) -> Bool,
+  cost: fn(Node) -> Cost,
+) {
+  require @is_sampled_by(unlisted, root, children)
+  require every measure: Measure {
+    sampled = unlisted.weighted_sum(node => share_of(node, measure, is_solution, cost))
+    sampled >= 0 and level.get(measure).value() == unfinished_tally.get(measure).value() + sampled
+  }
+
+  claim @is_first_tally(level, unfinished_tally, root, children, is_solution, cost)
+
+  row = row_at(root, children, @depth)
+  rest = @frontier.unopened.flat_map(children)
+  unlisted.needs_nodes(rest)
+  prove every measure: Measure {
+    if @is_in(root, children)
+        and is_tally_of(unfinished_tally, @frontier.unfinished, is_solution, cost)
+        and is_same_for_all(row_at(root, children, @depth - 1), node => children(node).size)
+        and is_same_for_all(row, node => share_of(node, measure, is_solution, cost)) {
+      level.get(measure).value() == true_amount(row, measure, is_solution, cost)
+    }
+  } by {
+    @frontier.splits_row(root, children, @depth)
+    unlisted.has_true_amount(rest, measure, is_solution, cost)
+  }
+}
+
+// Each level but the first is an estimate of its own depth.
+spec fn Start.estimates_later_rows(
+  self,
+  levels: [Tally],
+  root: Node,
+  children: fn(Node) -> List<Node>,
+  is_solution: fn(Node) -> Bool,
+  cost: fn(Node) -> Cost,
+  limit: Int,
+) -> Bool {
+  every step in 1..levels.size {
+    estimates_row(levels[step], root, children, is_solution, cost, @depth + step, limit)
+  }
+}
+
+// The levels after the first take nothing away, and each is true where the tree is uniform.
+proof fn Start.later_rows_add_up(
+  self,
+  levels: [Tally],
+  root: Node,
+  children: fn(Node) -> List<Node>,
+  is_solution: fn(Node) -> Bool,
+  cost: fn(Node) -> Cost,
+  limit: Int,
+  measure: Measure,
+) {
+  require levels.size > 0, @estimates_later_rows(levels, root, children, is_solution, cost, limit)
+
+  spec later = added(levels, measure) - levels[0].get(measure).value()
+
+  claim later >= 0
+  claim if levels.size == 1 { later == 0 } else { row_at(root, children, @depth + 1).size > 0 }
+  claim if is_uniform_in(root, children, is_solution, cost, limit, measure) {
+    true_amount(nodes_above(root, children, @depth + 1), measure, is_solution, cost) + later
+      == true_amount(nodes_above(root, children, @depth + levels.size), measure, is_solution, cost)
+  }
+
+  if levels.size > 1 {
+    last = levels.size - 1
+    @later_rows_add_up(levels[..last], root, children, is_solution, cost, limit, measure)
+    unfold estimates_row(levels[last], root, children, is_solution, cost, @depth + last, limit)
+    row_adds_on(root, children, @depth + last, is_solution, cost)
+  }
+}
+
+// The probe has stopped, for lack of nodes or at the limit. `next` is where it would have gone on.
+proof fn Start.finishes_truly(
+  self,
+  descent: Descent,
+  next: Generation<Node, Category>,
+  unfinished_tally: Tally,
+  root: Node,
+  children: fn(Node) -> List<Node>,
+  is_solution: fn(Node) -> Bool,
+  cost: fn(Node) -> Cost,
+  limit: Int,
+) {
+  spec levels = descent.levels
+  spec end = @depth + levels.size
+
+  require @is_in(root, children), levels.size > 0, end <= limit + 1
+  require @is_first_tally(levels[0], unfinished_tally, root, children, is_solution, cost)
+  require @estimates_later_rows(levels, root, children, is_solution, cost, limit)
+  require next.samples(root, children, end, limit)
+  require descent.is_cut_off == not next.members.is_empty(), not descent.is_cut_off or end > limit
+
+  claim @ends_truly(descent, root, children, limit)
+  claim @tallies_truly(levels, unfinished_tally, root, children, is_solution, cost, limit)
+
+  unfold next.samples(root, children, end, limit)
+  unfold @is_first_tally(levels[0], unfinished_tally, root, children, is_solution, cost)
+  next.needs_nodes(row_at(root, children, end))
+  if row_at(root, children, end).size == 0 { ends_at(root, children, end, limit + 1) }
+  prove if branches_uniformly(root, children, limit) {
+    identical(nodes_above(root, children, end), nodes_above(root, children, limit + 1))
+  }
+
+  row_adds_on(root, children, @depth, is_solution, cost)
+  @later_rows_add_up(levels, root, children, is_solution, cost, limit, :nodes)
+  @later_rows_add_up(levels, root, children, is_solution, cost, limit, :solutions)
+  @later_rows_add_up(levels, root, children, is_solution, cost, limit, :cost)
+}
