@@ -5,7 +5,7 @@ import ./dice { Dice }
 import ./generation { Generation }
 import ./handover { Stop }
 import ./options { Options }
-import ./report { Report }
+import ./report { Probe, Report }
 import ./survey { Survey }
 import ./tally { Cost, Measure, added }
 import ./target { Target }
@@ -80,11 +80,37 @@ pub fn Prober.probe<Node: Owned + Copy, Category: Key + Owned + Copy, E>(
       or parents.is_no_deeper_than(@root, children, @options.depth_limit)
   }
 
+  claim if succeeds and @start.is_in(@root, children) {
+    @may_find(result, children, is_solution, cost)
+  }
+
   match @stop {
     :within_limit(tally) =>
       @start.descend(@root, tally, @options, children, is_solution, cost, category, edit dice)
-    :below_limit => Descent { levels: [], is_cut_off: true }
+    :below_limit => {
+      proof if @start.is_in(@root, children) {
+        @start.frontier.shows_more(@root, children, @start.depth, @options.depth_limit + 1)
+      }
+
+      Descent { levels: [], is_cut_off: true }
+    }
   }
+}
+
+// The descent keeps to the limit, ends where it should, and has tallies that a probe could give.
+pub spec fn Prober.may_find(
+  self,
+  descent: Descent,
+  children: fn(Node) -> List<Node>,
+  is_solution: fn(Node) -> Bool,
+  cost: fn(Node) -> Cost,
+) -> Bool {
+  limit = @options.depth_limit
+  descent.levels.size <= max(0, limit + 1 - @start.depth)
+    and (not descent.is_cut_off or @start.depth + descent.levels.size > limit)
+    and @start.ends_truly(descent, @root, children, limit)
+    and (@stop is not :within_limit(tally)
+      or @start.tallies_truly(descent.levels, tally, @root, children, is_solution, cost, limit))
 }
 
 // Adds one probe to the survey, or nothing if it fails.
@@ -114,45 +140,7 @@ pub fn Prober.send<Node: Owned + Copy, Category: Key + Owned + Copy, E>(
   survey.add(descent)
   proof if @is_true_with(old survey, children, is_solution, cost) {
     latest = survey.probes[survey.probes.size - 1]
-    prove every measure: Measure {
-      added(survey.counted, measure) == true_amount(
-        nodes_above(@root, children, survey.counted.size),
-        measure,
-        is_solution,
-        cost,
-      )
-    } by {
-      true_levels_add_up(survey.counted, @root, children, is_solution, cost, measure)
-    }
-
-    prove latest.ends_truly(@root, children, @options.depth_limit)
-    prove if branches_uniformly(@root, children, @options.depth_limit) {
-      latest.is_true(@root, children, is_solution, cost, @options.depth_limit)
-    }
-
-    @start.frontier.bounds_listed(
-      @root, children, is_solution, cost, @start.depth, @options.exact_budget, @options.depth_limit,
-      latest.tally,
-    )
-
-    prove if lists_all(@root, children, @options.exact_budget, @options.depth_limit) {
-      is_tally_of(
-        latest.tally,
-        nodes_above(@root, children, @options.depth_limit + 1),
-        is_solution,
-        cost,
-      )
-    } by {
-      if @start.depth <= @options.depth_limit {
-        @start.frontier.leaves_nothing(
-          @root, children, @start.depth, @options.exact_budget, @options.depth_limit,
-        )
-      }
-    }
-
-    prove latest.keeps_rules(
-      @root, children, is_solution, cost, @options.exact_budget, @options.depth_limit,
-    )
+    @probes_truly(old survey, descent, latest, children, is_solution, cost)
   }
 }
 

@@ -78,7 +78,7 @@ pub fn count_top<Node: Owned + Copy, E>(
       }
     }
   } by {
-    true_levels_add_up(result.levels[..depth], root, children, is_solution, cost, measure)
+    true_levels_add_up(result.levels[..depth], root, children, is_solution, cost)
   }
 
   claim if succeeds { row_at(root, children, result.levels.size - 1).size > 0 }

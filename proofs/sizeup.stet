@@ -19,13 +19,7 @@ pub proof fn OpenEstimate.reports_truly(
 
   match @state {
     :exact(counted) => {
-      prove every measure: Measure {
-        added(counted, measure)
-          == true_amount(nodes_above(root, children, counted.size), measure, is_solution, cost)
-      } by {
-        true_levels_add_up(counted, root, children, is_solution, cost, measure)
-      }
-
+      true_levels_add_up(counted, root, children, is_solution, cost)
       prove every depth: Int {
         if depth >= counted.size { row_at(root, children, depth).size == 0 }
       } by {

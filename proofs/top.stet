@@ -7,6 +7,22 @@ pub proof fn Frontier.splits_row(self, root: Node, children: fn(Node) -> List<No
   claim identical(row_at(root, children, depth), @unfinished + @unopened.flat_map(children))
 }
 
+// The tree has nodes at every depth down to the unfinished one.
+pub proof fn Frontier.shows_more(
+  self,
+  root: Node,
+  children: fn(Node) -> List<Node>,
+  stop: Int,
+  depth: Int,
+) {
+  require @is_at(root, children, stop), depth <= stop
+
+  claim row_at(root, children, depth).size > 0
+
+  @splits_row(root, children, stop)
+  if row_at(root, children, depth).size == 0 { ends_at(root, children, depth, stop) }
+}
+
 // The count was over its budget before it came to any node that it didn't open.
 proof fn Frontier.bounds_opened(
   self,

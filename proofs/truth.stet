@@ -7,15 +7,16 @@ pub proof fn true_levels_add_up<Node: Exact>(
   children: fn(Node) -> List<Node>,
   is_solution: fn(Node) -> Bool,
   cost: fn(Node) -> Cost,
-  measure: Measure,
 ) {
   require are_true(levels, root, children, is_solution, cost)
 
-  claim added(levels, measure)
-    == true_amount(nodes_above(root, children, levels.size), measure, is_solution, cost)
+  claim every measure: Measure {
+    added(levels, measure)
+      == true_amount(nodes_above(root, children, levels.size), measure, is_solution, cost)
+  }
 
   if levels.size > 0 {
-    true_levels_add_up(levels[..levels.size - 1], root, children, is_solution, cost, measure)
+    true_levels_add_up(levels[..levels.size - 1], root, children, is_solution, cost)
   }
 }
 
