@@ -49,7 +49,11 @@ pub fn Start.new(
   }
 }
 
+// At each depth, a probe tallies its generation, narrows it to the width, and steps down.
 // `unfinished_tally` is that of the nodes that the exact count listed at the start's depth.
+//
+// `root` is only here so that the claims can name the tree. The same goes for the helpers below,
+// and for `children` in those that never call it.
 pub fn Start.descend<Node: Owned + Copy, Category: Key + Owned + Copy, E>(
   self,
   root: ProofOnly<Node>,
@@ -101,7 +105,8 @@ pub fn Start.descend<Node: Owned + Copy, Category: Key + Owned + Copy, E>(
       generation.tallies_sample(root, children, is_solution, cost, @depth + levels.size, limit)
     }
 
-    // The width only limits the listing of children, so every category is tallied first.
+    // The width only limits the listing of children, so every category is tallied first. The first
+    // level is apart, since its listed nodes have their true tally and not a representative's.
     levels.push(if levels.is_empty() { first_level } else { generation.tally(is_solution, cost) })
     generation.narrow(options.width, edit dice)
     generation = generation.next(children, category, edit dice)
@@ -157,19 +162,6 @@ pub spec fn Start.tallies_truly(
   }
 }
 
-// The generation stands for the children of the nodes that the exact count didn't open.
-spec fn Start.is_sampled_by(
-  self,
-  unlisted: Generation<Node, Category>,
-  root: Node,
-  children: fn(Node) -> List<Node>,
-) -> Bool {
-  rest = @frontier.unopened.flat_map(children)
-  unlisted.is_drawn_from(rest)
-    and (not is_same_for_all(row_at(root, children, @depth - 1), node => children(node).size)
-      or unlisted.weight() == rest.size)
-}
-
 // Samples the part of the start's depth that the exact count didn't list.
 fn Start.sample_unlisted<Node: Owned + Copy, Category: Key + Owned + Copy, E>(
   self,
@@ -201,34 +193,6 @@ fn Start.sample_unlisted<Node: Owned + Copy, Category: Key + Owned + Copy, E>(
   }
 
   unlisted
-}
-
-// The level includes the listed nodes' tally, and is just that if its depth has no others. Where
-// the nodes are alike, it's the true tally of the whole depth.
-spec fn Start.is_first_tally(
-  self,
-  level: Tally,
-  unfinished_tally: Tally,
-  root: Node,
-  children: fn(Node) -> List<Node>,
-  is_solution: fn(Node) -> Bool,
-  cost: fn(Node) -> Cost,
-) -> Bool {
-  opaque
-
-  row = row_at(root, children, @depth)
-  every measure: Measure {
-    amount = level.get(measure).value()
-    amount >= unfinished_tally.get(measure).value()
-      and (@frontier.unopened.flat_map(children).size > 0
-        or amount == unfinished_tally.get(measure).value())
-      and if @is_in(root, children)
-          and is_tally_of(unfinished_tally, @frontier.unfinished, is_solution, cost)
-          and is_same_for_all(row_at(root, children, @depth - 1), node => children(node).size)
-          and is_same_for_all(row, node => share_of(node, measure, is_solution, cost)) {
-            amount == true_amount(row, measure, is_solution, cost)
-          }
-  }
 }
 
 // The listed nodes are tallied already, so only the rest of their depth is estimated.

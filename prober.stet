@@ -10,13 +10,14 @@ import ./survey { Survey }
 import ./tally { Cost, Measure, added }
 import ./target { Target }
 import ./truth {
-  are_true, branches_uniformly, deeper_has_more, fits, is_tally_of, nodes_above, row_at, lists_all,
-  true_amount, true_levels_add_up,
+  are_true, branches_uniformly, deeper_has_more, fits, is_tally_of, lists_all, nodes_above, row_at,
+  true_levels_add_up,
 }
 
 part proofs/prober
 
-// What every probe starts from. Sending one doesn't change it.
+// What every probe starts from. Sending one doesn't change it. `stop` says whether it has anything
+// to do, and it only goes down from `start` if so.
 pub type Prober<Node: Owned + Copy, Category: Key + Owned + Copy> {
   pub readonly root: ProofOnly<Node>,
   pub readonly start: Start<Node, Category>,

@@ -6,7 +6,7 @@ import ./spread
 import ./tally { Cost, Measure, Tally }
 import ./truth {
   branches_uniformly, covers_listed, fits, has_leaf, is_tally_of, is_tally_of_listed, is_uniform,
-  nodes_above, row_at, lists_all,
+  lists_all, nodes_above, row_at,
 }
 
 part report_rules, report_text

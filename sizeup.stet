@@ -18,12 +18,12 @@ import ./positive
 import ./prober { Prober }
 import ./report
 import ./survey { Survey, exact_report }
-import ./tally { added }
+import ./tally
 import ./target
 import ./top { count_top }
 import ./truth {
   are_true, branches_uniformly, covers_listed, ends_at, fits, is_tally_of, is_tally_of_listed,
-  nodes_above, row_at, lists_all, true_amount, true_levels_add_up,
+  lists_all, nodes_above, row_at, true_levels_add_up,
 }
 
 part proofs/sizeup

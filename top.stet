@@ -3,9 +3,9 @@ import big { Integer }
 import ./positive { Positive }
 import ./tally { Cost, Measure, Tally, added }
 import ./truth {
-  is_tally_of, is_tally_of_listed, are_true, covers, covers_prefix, covers_listed, deeper_has_more,
-  ends_at, fits, nodes_above, opening_more_lists_more, row_at, listed_after, lists_all, true_amount,
-  true_levels_add_up,
+  are_true, covers, covers_listed, covers_prefix, deeper_has_more, ends_at, fits, is_tally_of,
+  is_tally_of_listed, listed_after, lists_all, nodes_above, opening_more_lists_more, row_at,
+  true_amount, true_levels_add_up,
 }
 
 part proofs/top

@@ -1,6 +1,47 @@
 // Lemmas on how a probe's levels add up.
 part of descent
 
+// The generation stands for the children of the nodes that the exact count didn't open.
+spec fn Start.is_sampled_by(
+  self,
+  unlisted: Generation<Node, Category>,
+  root: Node,
+  children: fn(Node) -> List<Node>,
+) -> Bool {
+  rest = @frontier.unopened.flat_map(children)
+  unlisted.is_drawn_from(rest)
+    and (not is_same_for_all(row_at(root, children, @depth - 1), node => children(node).size)
+      or unlisted.weight() == rest.size)
+}
+
+// The level includes the listed nodes' tally, and is just that if its depth has no others. Where
+// the nodes are alike, it's the true tally of the whole depth.
+spec fn Start.is_first_tally(
+  self,
+  level: Tally,
+  unfinished_tally: Tally,
+  root: Node,
+  children: fn(Node) -> List<Node>,
+  is_solution: fn(Node) -> Bool,
+  cost: fn(Node) -> Cost,
+) -> Bool {
+  opaque
+
+  row = row_at(root, children, @depth)
+  every measure: Measure {
+    amount = level.get(measure).value()
+    amount >= unfinished_tally.get(measure).value()
+      and (@frontier.unopened.flat_map(children).size > 0
+        or amount == unfinished_tally.get(measure).value())
+      and if @is_in(root, children)
+          and is_tally_of(unfinished_tally, @frontier.unfinished, is_solution, cost)
+          and is_same_for_all(row_at(root, children, @depth - 1), node => children(node).size)
+          and is_same_for_all(row, node => share_of(node, measure, is_solution, cost)) {
+            amount == true_amount(row, measure, is_solution, cost)
+          }
+  }
+}
+
 // The listed nodes and the sample make up the start's depth between them.
 proof fn Start.adds_sample(
   self,
