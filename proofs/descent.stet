@@ -118,7 +118,6 @@ proof fn Start.later_rows_add_up(
     last = levels.size - 1
     @later_rows_add_up(levels[..last], root, children, is_solution, cost, limit, measure)
     unfold estimates_row(levels[last], root, children, is_solution, cost, @depth + last, limit)
-    row_adds_on(root, children, @depth + last, is_solution, cost)
   }
 }
 
@@ -146,13 +145,8 @@ proof fn Start.finishes_truly(
   claim @ends_truly(descent, root, children, limit)
   claim @tallies_truly(levels, unfinished_tally, root, children, is_solution, cost, limit)
 
-  unfold next.samples(root, children, end, limit)
-  unfold @is_first_tally(levels[0], unfinished_tally, root, children, is_solution, cost)
   next.needs_nodes(row_at(root, children, end))
   if row_at(root, children, end).size == 0 { ends_at(root, children, end, limit + 1) }
-  prove if branches_uniformly(root, children, limit) {
-    identical(nodes_above(root, children, end), nodes_above(root, children, limit + 1))
-  }
 
   row_adds_on(root, children, @depth, is_solution, cost)
   @later_rows_add_up(levels, root, children, is_solution, cost, limit, :nodes)

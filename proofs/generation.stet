@@ -156,8 +156,6 @@ pub proof fn Generation.narrows_sample(
   require @weight() == wider.weight(), @members.is_empty() == wider.members.is_empty()
 
   claim @samples(root, children, depth, limit)
-
-  @stays_in_row(wider, row_at(root, children, depth))
 }
 
 pub proof fn Generation.follows_sample(

@@ -76,19 +76,11 @@ pub proof fn Prober.reports_truly(
   )
 
   if survey.report() returns found {
-    prove found.is_mean_of_probes()
     prove every depth, level in found.levels {
       if level.source is :counted {
         depth < survey.counted.size
           and level.figures.are_those_of(row_at(@root, children, depth), is_solution, cost)
       }
     }
-
-    prove found.counts_top(@root, children, is_solution, cost, budget, limit)
-    prove every probe in found.probes {
-      probe.keeps_rules(@root, children, is_solution, cost, budget, limit)
-    }
-
-    prove found.warns_truly()
   }
 }

@@ -19,7 +19,6 @@ pub proof fn Frontier.shows_more(
 
   claim row_at(root, children, depth).size > 0
 
-  @splits_row(root, children, stop)
   if row_at(root, children, depth).size == 0 { ends_at(root, children, depth, stop) }
 }
 
