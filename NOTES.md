@@ -20,8 +20,10 @@ These hold for a single call, an open estimate and a trial, at any width.
 12. Solutions or cost are never on target if the probes tallied nodes beyond the listed ones and found none there.
 
 ## Other rules
+- Probes go on below the listed nodes of the unfinished depth, as well as below the rest of that depth.
 - If the exact count lists a node below the depth limit and then runs out of budget, every probe is cut off. Those probes call none of my functions and use no random numbers, and `is_solution` and `cost` aren't asked about the nodes of the unfinished depth.
 - A probe that finds only leaves at the depth limit isn't cut off. It only looks at the nodes there that the width lets it keep.
+- A probe with more categories than the width goes on from exactly that many. The heaviest gets a place and keeps its weight if it has at least an even share of the weight per place, and that's repeated with what's left. The other places go to different categories, with chances in proportion to their weights, and those share the remaining weight as evenly as whole numbers allow.
 - The width applies to the nodes that the exact count left unopened. Those that the count opened itself don't use any of it.
 - Warnings are for totals, and not for single depths. A probe gets credit for the listed nodes of the unfinished depth, but none for the depths that were counted in full. Even a lone probe can dominate.
 - Each figure is the plain average of all the probes. So a probe that ends above a depth counts as 0 there, and an estimate can be less than the number of nodes that the probes saw between them.
