@@ -207,4 +207,4 @@ stet prove --thorough   # the proofs, which take a few minutes
 stet build slow/wide_search.stet -o tmp/wide_search && tmp/wide_search
 ```
 
-The proofs are for the whole project, so give `stet prove` no file. By itself, `stet prove demo/main.stet` calls five claims false.
+The proofs are for the whole project, so give `stet prove` no file. By itself, `stet prove demo/main.stet` calls some claims false (two, at the last count). It tries the code that the demo doesn't use with any functions at all, even ones that panic.
